@@ -1,0 +1,104 @@
+// The queue's rules. Nothing here reads a clock or a file: each change comes with its time.
+
+pub type Attempts = Int where it >= 1, "has to be at least 1"
+
+// One handing out of a parcel. No other delivery from the same queue has its number.
+pub data Delivery { number: Int, inspector: Text, deadline: Moment }
+
+pub data Item {
+  place: Int,  // A lower place is nearer the front of the line.
+  allowed_attempts: Attempts,
+  attempts: Int = 0,
+  latest_delivery: Delivery? = none,
+}
+
+pub table State | label: Str {
+  waiting       | "waiting"
+  held          | "held"
+  set_aside     | "set-aside"
+}
+
+// The state isn't stored, so a deadline passes without anything having to be written.
+pub fn Item.state(self, now: Moment) -> State {
+  claim (result == :held) == (@latest_delivery is some(delivery) and now < delivery.deadline)
+  claim if result != :held { (result == :waiting) == (@attempts < @allowed_attempts) }
+
+  if @latest_delivery is some(delivery) and now < delivery.deadline { return :held }
+  if @attempts < @allowed_attempts { :waiting } else { :set_aside }
+}
+
+// The items are found by their parcels' labels.
+pub type Queue {
+  pub readonly items: Map<Text, Item> = Map(),
+  pub readonly next_place: Int = 1,
+  pub readonly next_delivery: Int = 1,
+}
+  claim every _, item in @items { 0 <= item.attempts <= item.allowed_attempts }
+  claim every _, item in @items { item.place < @next_place }
+  claim every _, item in @items {
+    if item.latest_delivery is some(delivery) { delivery.number < @next_delivery }
+  }
+
+pub fn Queue.new() -> Queue { Queue {} }
+
+pub type Change =
+  | add(parcels: List<Text>, allowed_attempts: Attempts)
+  | deliver(parcel: Text, inspector: Text, deadline: Moment)
+
+pub type Refusal = not_in_queue | not_waiting
+
+// The parcel that a claim should get.
+pub fn Queue.first_waiting(self, now: Moment) -> Text? {
+  claim (result is none) == every _, item in @items { item.state(now) != :waiting }
+  claim if result is some(parcel) {
+    @items.get(parcel) is some(first) and first.state(now) == :waiting and every _, item in @items {
+      if item.state(now) == :waiting { first.place <= item.place }
+    }
+  }
+
+  var first: (Str, Int)? = none
+  for parcel, item in @items {
+    invariant if first is some((chosen, place)) {
+      @items.get(chosen) is some(best) and best.place == place and best.state(now) == :waiting
+    }
+
+    invariant every seen, other in @items {
+      if not _rest.has(seen) and other.state(now) == :waiting {
+        first is some((_, place)) and place <= other.place
+      }
+    }
+
+    if item.state(now) != :waiting { continue }
+    if first is some((_, place)) and place <= item.place { continue }
+    first = (parcel, item.place)
+  }
+
+  (parcel, _) = try first
+  parcel
+}
+
+// The only way to change a queue.
+pub fn Queue.apply(edit self, change: Change, now: Moment) {
+  claim if fails { identical(self, old self) }
+
+  match change {
+    :add(parcels, allowed_attempts) => for parcel in parcels { @add(parcel, allowed_attempts) }
+    :deliver(parcel, inspector, deadline) => @deliver(parcel, inspector, deadline, now)
+  }
+}
+
+// A parcel that's already there is left alone. A second entry could go to a second inspector.
+fn Queue.add(edit self, parcel: Str, allowed_attempts: Attempts) {
+  if @items.has(parcel) { return }
+  @items[parcel] = Item { place: @next_place, allowed_attempts }
+  @next_place += 1
+}
+
+fn Queue.deliver(edit self, parcel: Str, inspector: Str, deadline: Moment, now: Moment) {
+  edit item = @items.get(parcel) else fail Refusal.not_in_queue
+  if item.state(now) != :waiting { fail Refusal.not_waiting }
+
+  item.attempts += 1
+  item.latest_delivery = Delivery { number: @next_delivery, inspector, deadline }
+  @next_delivery += 1
+}

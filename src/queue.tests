@@ -1,0 +1,47 @@
+fn minute(count: Int) -> Moment { Moment.epoch() + 1m * count }
+
+fn queue_of(parcels: List<Text>, allowed_attempts: Attempts) -> Queue {
+  var queue = Queue.new()
+  queue.apply(:add(parcels, allowed_attempts), minute(0))
+  queue
+}
+
+// Delivers the first waiting parcel for ten minutes.
+fn Queue.claim_at(edit self, now: Moment) -> Text? {
+  parcel = try @first_waiting(now)
+  @apply(:deliver(parcel, "ann", now + 10m), now)
+  parcel
+}
+
+test "parcels go out in the order that they came" {
+  var queue = queue_of(["b", "c", "a"], 3)
+  expect queue.claim_at(minute(0)) == "b"
+  expect queue.claim_at(minute(0)) == "c"
+  expect queue.claim_at(minute(0)) == "a"
+  expect queue.claim_at(minute(0)) is none
+}
+
+test "a parcel is hidden until its deadline, and then has its old place" {
+  var queue = queue_of(["a", "b"], 3)
+  _ = queue.claim_at(minute(0))
+  expect queue.first_waiting(minute(10) - 1us) == "b"
+  expect queue.apply(:deliver("a", "bob", minute(20)), minute(10) - 1us) fails :not_waiting
+  expect queue.first_waiting(minute(10)) == "a"
+}
+
+test "a parcel is set aside when its last attempt runs out" {
+  var queue = queue_of(["a"], 2)
+  _ = queue.claim_at(minute(0))
+  _ = queue.claim_at(minute(10))
+  expect queue.items["a"].state(minute(19)) == :held
+  expect queue.items["a"].state(minute(20)) == :set_aside
+  expect queue.claim_at(minute(each(-5, 19, 20, 1_000_000))) is none
+}
+
+test "adding a parcel again changes nothing" {
+  var queue = queue_of(["a", "a"], 3)
+  _ = queue.claim_at(minute(0))
+  earlier = copy queue
+  queue.apply(:add(["a"], 9), minute(1))
+  expect queue == earlier and queue.items.size == 1
+}
