@@ -44,8 +44,16 @@ pub fn Queue.new() -> Queue { Queue {} }
 pub type Change =
   | add(parcels: List<Text>, allowed_attempts: Attempts)
   | deliver(parcel: Text, inspector: Text, deadline: Moment)
+  | acknowledge(parcel: Text, delivery: Int)
+  | resolve(parcel: Text)
 
-pub type Refusal = not_in_queue | not_waiting
+pub table Refusal     | reason: Str {
+  not_in_queue        | "isn't in the queue"
+  not_waiting         | "isn't waiting"
+  not_latest_delivery | "has gone out again, or never had that delivery"
+  set_aside           | "is set aside for a supervisor"
+  not_set_aside       | "isn't set aside"
+}
 
 // The parcel that a claim should get.
 pub fn Queue.first_waiting(self, now: Moment) -> Text? {
@@ -84,6 +92,8 @@ pub fn Queue.apply(edit self, change: Change, now: Moment) {
   match change {
     :add(parcels, allowed_attempts) => for parcel in parcels { @add(parcel, allowed_attempts) }
     :deliver(parcel, inspector, deadline) => @deliver(parcel, inspector, deadline, now)
+    :acknowledge(parcel, delivery) => @acknowledge(parcel, delivery, now)
+    :resolve(parcel) => @resolve(parcel, now)
   }
 }
 
@@ -101,4 +111,19 @@ fn Queue.deliver(edit self, parcel: Str, inspector: Str, deadline: Moment, now: 
   item.attempts += 1
   item.latest_delivery = Delivery { number: @next_delivery, inspector, deadline }
   @next_delivery += 1
+}
+
+fn Queue.acknowledge(edit self, parcel: Str, delivery: Int, now: Moment) {
+  item = @items.get(parcel) else fail Refusal.not_in_queue
+  if item.latest_delivery?.number != delivery { fail Refusal.not_latest_delivery }
+  if item.state(now) == :set_aside { fail Refusal.set_aside }
+
+  _ = @items.swap_remove(parcel)
+}
+
+fn Queue.resolve(edit self, parcel: Str, now: Moment) {
+  item = @items.get(parcel) else fail Refusal.not_in_queue
+  if item.state(now) != :set_aside { fail Refusal.not_set_aside }
+
+  _ = @items.swap_remove(parcel)
 }
