@@ -85,12 +85,86 @@ pub fn Queue.first_waiting(self, now: Moment) -> Text? {
   parcel
 }
 
+// The delivery has been given out, and isn't this parcel's latest.
+pub spec fn Queue.is_stale(self, parcel: Text, delivery: Int) -> Bool {
+  delivery < @next_delivery and @items.get(parcel)?.latest_delivery?.number != delivery
+}
+
+spec fn Queue.allows(self, change: Change, now: Moment) -> Bool {
+  match change {
+    :add(_, _) => true
+    :deliver(parcel, _, _) => @items.get(parcel) is some(item) and item.state(now) == :waiting
+    :acknowledge(parcel, number) => @items.get(parcel) is some(item)
+      and item.latest_delivery?.number == number
+      and item.state(now) != :set_aside
+    :resolve(parcel) => @items.get(parcel) is some(item) and item.state(now) == :set_aside
+  }
+}
+
 // The only way to change a queue.
 pub fn Queue.apply(edit self, change: Change, now: Moment) {
+  claim succeeds == (old self).allows(change, now)
   claim if fails { identical(self, old self) }
 
+  // A change leaves alone every parcel in the queue but the one that it names. Adding names none.
+  claim every parcel, item in old @items {
+    @items.get(parcel) == item or match change {
+      :add(_, _) => false
+      :deliver(named, _, _) | :acknowledge(named, _) | :resolve(named) => named == parcel
+    }
+  }
+
+  // Only adding brings in parcels. They go behind all that were there, with no attempts used.
+  claim if change is :add(parcels, _) {
+    every parcel in parcels { @items.has(parcel) }
+  }
+
+  claim every parcel, item in @items {
+    if not (old @items).has(parcel) {
+      change is :add(parcels, allowed_attempts)
+        and parcels.has(parcel)
+        and item == Item { place: item.place, allowed_attempts }
+        and item.place >= old @next_place
+    }
+  }
+
+  // A delivery uses up one attempt, and the parcel keeps its place and its limit.
+  claim if succeeds and change is :deliver(parcel, inspector, deadline) {
+    (old @items).get(parcel) is some(was)
+      and @items.get(parcel) is some(item)
+      and item.latest_delivery == Delivery { number: old @next_delivery, inspector, deadline }
+      and item.attempts == was.attempts + 1
+      and item.allowed_attempts == was.allowed_attempts
+      and item.place == was.place
+  }
+
+  claim if succeeds and change is :acknowledge(parcel, _) | :resolve(parcel) {
+    not @items.has(parcel)
+  }
+
+  // Until the deadline, nothing but the inspector's own acknowledgment touches a parcel.
+  claim every parcel, item in old @items {
+    if item.latest_delivery is some(delivery) and now < delivery.deadline {
+      @items.get(parcel) == item or change == :acknowledge(parcel, delivery.number)
+    }
+  }
+
+  // Once a parcel goes out again, its earlier deliveries are stale. They stay so whatever happens
+  // next, even if the parcel leaves and is added again, and they can never be acknowledged.
+  claim if succeeds and change is :deliver(parcel, _, _) {
+    every number in 1..old @next_delivery { @is_stale(parcel, number) }
+  }
+
+  claim every parcel: Text {
+    every number: Int {
+      if (old self).is_stale(parcel, number) { @is_stale(parcel, number) }
+    }
+  }
+
+  claim if change is :acknowledge(parcel, number) and (old self).is_stale(parcel, number) { fails }
+
   match change {
-    :add(parcels, allowed_attempts) => for parcel in parcels { @add(parcel, allowed_attempts) }
+    :add(parcels, allowed_attempts) => @add(parcels, allowed_attempts)
     :deliver(parcel, inspector, deadline) => @deliver(parcel, inspector, deadline, now)
     :acknowledge(parcel, delivery) => @acknowledge(parcel, delivery, now)
     :resolve(parcel) => @resolve(parcel, now)
@@ -98,10 +172,12 @@ pub fn Queue.apply(edit self, change: Change, now: Moment) {
 }
 
 // A parcel that's already there is left alone. A second entry could go to a second inspector.
-fn Queue.add(edit self, parcel: Str, allowed_attempts: Attempts) {
-  if @items.has(parcel) { return }
-  @items[parcel] = Item { place: @next_place, allowed_attempts }
-  @next_place += 1
+fn Queue.add(edit self, parcels: [Text], allowed_attempts: Attempts) {
+  for parcel in parcels {
+    if @items.has(parcel) { continue }
+    @items[parcel] = Item { place: @next_place, allowed_attempts }
+    @next_place += 1
+  }
 }
 
 fn Queue.deliver(edit self, parcel: Str, inspector: Str, deadline: Moment, now: Moment) {
