@@ -1,0 +1,39 @@
+import system { FakeDisk }
+
+with Fs, Disk, FileInfo, FileControl = FakeDisk.new()
+
+fn commit(change: Change) -> Queue { open("q").commit(change) }
+
+test "deadlines and attempt counts survive a power cut" {
+  create("q")
+  deadline = Clock.now() + 10m + 1us
+  _ = commit(:add(["a", "b"], 2))
+  committed = commit(:deliver("a", "ann", deadline))
+  Disk.restart(each(0..10))
+
+  store = open("q")
+  reopened = store.queue
+  expect reopened == committed
+  expect reopened.items["a"].attempts == 1
+  expect reopened.items["a"].latest_delivery?.deadline == deadline
+}
+
+test "a refused change writes nothing" {
+  create("q")
+  _ = commit(:add(["a"], 2))
+  files = copy Fs.files
+  expect commit(:acknowledge("a", 1)) fails :not_latest_delivery
+  expect Fs.files == files
+}
+
+fn append_raw(record: [u8]) {
+  var opened = journal.open("q")
+  opened.append(record)
+}
+
+test "a record that makes no sense is damage, even with a good checksum" {
+  create("q")
+  impossible = bytes.encode(Record.change(:resolve("a"), Clock.now()))
+  append_raw(each(impossible, concat(["nonsense"])))
+  expect open("q") fails journal.Damaged { file: "q/log" }
+}
