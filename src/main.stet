@@ -12,12 +12,19 @@ import ./store
 data Options { folder: cli.File, command: Command }
 
 type Command =
-  | init                               // make an empty queue
-  | add(parcels: Parcels, AddOptions)  // put parcels at the end of the line
-  | list(ListOptions)                  // show the parcels, from the front of the line
+  | init                                  // make an empty queue
+  | add(parcels: Parcels, AddOptions)     // put parcels at the end of the line
+  | claim(inspector: Name, ClaimOptions)  // take the first parcel that's waiting
+  | ack(parcel: Name, delivery: Int)      // say that a parcel has been inspected
+  | resolve(parcel: Name)                 // take out a parcel that's set aside
+  | list(ListOptions)                     // show the parcels, from the front of the line
 
 data AddOptions {
   attempts: Attempts = 3,  // how often each parcel may go out
+}
+
+data ClaimOptions {
+  hold: Hold = 15m,  // how long the parcel is hidden from other inspectors
 }
 
 data ListOptions {
@@ -30,6 +37,7 @@ ListOptions is cli.Cli { only as "--only" }
 type Name = Text
   where is_name(it), "can't be empty, begin or end with a space, or hold a control character"
 
+type Hold = Duration where it > 0s, "has to be longer than 0s"
 type Parcels = List<Name> where it.size > 0
 
 // A tab or a line break would forge output, and a stray space would make one parcel look like two.
@@ -41,18 +49,34 @@ fn is_name(text: Str) -> Bool {
 
 table Exit       | code: u8 {
   refused        | 1
+  none_waiting   | 3
   storage_failed | 4
   output_lost    | 5
 }
 
+data NoneWaiting {}
+
 // Returns what to print. By then the turn is over, so a slow reader holds nobody up.
 fn run(folder: Path, command: Command) -> Text {
+  // A command is one change, and it only succeeds once that's saved.
+  claim store.Store.commit.calls.size <= 1
+  claim if succeeds and command is not :init | :list(_) { store.Store.commit returned _ }
+
   match command {
     :init => {
       store.create(folder)
       ""
     }
     :add(parcels, options) => add(folder, parcels, options.attempts)
+    :claim(inspector, options) => claim_first(folder, inspector, options.hold)
+    :ack(parcel, delivery) => {
+      _ = store.open(folder).commit(:acknowledge(parcel, delivery))
+      "{parcel}\tinspected\n"
+    }
+    :resolve(parcel) => {
+      _ = store.open(folder).commit(:resolve(parcel))
+      "{parcel}\tresolved\n"
+    }
     :list(options) => {
       turn = store.open(folder)
       report.listing(turn.queue, options.only, turn.now)
@@ -72,6 +96,14 @@ fn add(folder: Path, parcels: [Name], attempts: Attempts) -> Text {
   output
 }
 
+fn claim_first(folder: Path, inspector: Name, hold: Hold) -> Text {
+  turn = store.open(folder)
+  now = turn.now
+  parcel = turn.queue.first_waiting(now) else fail NoneWaiting {}
+  committed = turn.commit(:deliver(parcel, inspector, now + hold))
+  report.line(parcel, committed.items[parcel], now)
+}
+
 fn stop(exit: Exit, message: Str) -> u8 {
   io.report(exit.code, "returnq: {system.unquoted_line(message)}")
 }
@@ -81,6 +113,7 @@ fn main() -> u8 {
   output = run(options.folder.path(), options.command) catch e {
     return match e {
       queue.Refusal(refusal) => stop(:refused, "refused: the parcel {refusal.reason}")
+      NoneWaiting(_) => stop(:none_waiting, "no parcel is waiting")
       journal.Missing(_) =>
         stop(:storage_failed, "there's no queue in {options.folder.text()}: make one with init")
       journal.Damaged(damaged) => stop(:storage_failed, "{damaged.file} is damaged or missing")

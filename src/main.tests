@@ -1,4 +1,6 @@
-import server/scenarios { CommandResult, read_file, run_command, start_command, write_file }
+import server/scenarios {
+  CommandResult, move_clock, power_loss, read_file, run_command, start_command, write_file,
+}
 import ./helpers { failure, output_of }
 
 fn with_queue(scene: fn()) {
@@ -20,6 +22,48 @@ test "added parcels are listed in order, and none twice" with scenarios {
   })
 }
 
+// A parcel's line, without its deadline.
+fn without_deadline(line: Str) -> Text { line.cut_last('\t').0 }
+
+test "a late acknowledgment is refused, and the newer delivery stands" with scenarios {
+  with_queue(() => {
+    _ = output_of("add a")
+    expect without_deadline(output_of("claim ann")) == "a\theld\t1/3\t1\tann"
+    move_clock(14m)
+    expect run_command("q claim bob") == failure(3, "no parcel is waiting")
+
+    move_clock(1m)
+    newer = output_of("claim bob")
+    expect without_deadline(newer) == "a\theld\t2/3\t2\tbob"
+    power_loss()
+    expect run_command("q ack a 1")
+      == failure(1, "refused: the parcel has gone out again, or never had that delivery")
+    expect output_of("list") == newer
+
+    expect output_of("ack a 2") == "a\tinspected\n"
+    expect run_command("q ack a 2") == failure(1, "refused: the parcel isn't in the queue")
+    expect output_of("list") == ""
+  })
+}
+
+test "a parcel that uses up its attempts goes to a supervisor" with scenarios {
+  with_queue(() => {
+    _ = output_of("add a --attempts 1")
+    _ = output_of("claim ann --hold 30s")
+    expect run_command("q resolve a") == failure(1, "refused: the parcel isn't set aside")
+
+    move_clock(30s)
+    expect without_deadline(output_of("list --only set-aside")) == "a\tset-aside\t1/1\t1\tann"
+    expect run_command("q claim bob") == failure(3, "no parcel is waiting")
+    expect run_command("q ack a 1")
+      == failure(1, "refused: the parcel is set aside for a supervisor")
+
+    expect output_of("resolve a") == "a\tresolved\n"
+    expect output_of("add a") == "a\tadded\n"
+    expect without_deadline(output_of("claim bob")) == "a\theld\t1/3\t2\tbob"
+  })
+}
+
 test "a mistyped folder doesn't become a second queue" with scenarios {
   with_queue(() => {
     expect run_command("qq add a") == failure(4, "there's no queue in qq: make one with init")
@@ -29,7 +73,19 @@ test "a mistyped folder doesn't become a second queue" with scenarios {
 
 test "a bad command line changes nothing" with scenarios {
   with_queue(() => {
-    for arguments in ["", "add", "add a ''", "add a 'b '", "add 'a\tb'", "add a --attempts 0"] {
+    for arguments in [
+      "",
+      "add",
+      "add a ''",
+      "add a 'b '",
+      "add 'a\tb'",
+      "add a --attempts 0",
+      "claim",
+      "claim 'a\nb'",
+      "claim ann --hold 0s",
+      "ack a",
+      "ack a x",
+    ] {
       expect run_command("q {arguments}").exit_code == 2
     }
 
