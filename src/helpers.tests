@@ -11,3 +11,6 @@ pub fn output_of(command: Str) -> Text {
 pub fn failure(exit_code: Int, message: Str) -> CommandResult {
   CommandResult { exit_code, stderr: "returnq: {message}\n" }
 }
+
+// A parcel's line, without its deadline.
+pub fn without_deadline(line: Str) -> Text { line.cut_last('\t').0 }

@@ -1,7 +1,9 @@
 import server/scenarios {
   CommandResult, move_clock, power_loss, read_file, run_command, start_command, write_file,
 }
-import ./helpers { failure, output_of }
+import time
+import ./model { Model, Step }
+import ./helpers { failure, output_of, without_deadline }
 
 fn with_queue(scene: fn()) {
   scenarios.run(main, autostart: false, () => {
@@ -22,8 +24,15 @@ test "added parcels are listed in order, and none twice" with scenarios {
   })
 }
 
-// A parcel's line, without its deadline.
-fn without_deadline(line: Str) -> Text { line.cut_last('\t').0 }
+test "a claim's deadline is its time plus the hold" with scenarios {
+  with_queue(() => {
+    _ = output_of("add a")
+    earliest = Clock.now() + 2h
+    line = output_of("claim ann --hold 2h")
+    expect time.parse(line.trim().cut_last('\t').1 else "") is some(deadline)
+      and earliest <= deadline <= Clock.now() + 2h
+  })
+}
 
 test "a late acknowledgment is refused, and the newer delivery stands" with scenarios {
   with_queue(() => {
@@ -109,4 +118,31 @@ test "a reader that goes away ends the tool with 141" with scenarios {
     process.close_output()
     expect process.wait_for_exit(1m) == 141
   })
+}
+
+fn check_against_model(steps: [Step]) {
+  var expected = Model {}
+  for step in steps {
+    match step {
+      :later => {
+        move_clock(7m)
+        expected.minute += 7
+      }
+      :clock_set_back => {
+        move_clock(-7m)
+        expected.minute -= 7
+      }
+      :power_cut => power_loss()
+      :run(action) => {
+        (command, is_accepted) = expected.run(action)
+        expect (run_command("q {command}").exit_code == 0) == is_accepted
+      }
+    }
+
+    expect output_of("list").lines().map(line => without_deadline(line)) == expected.listing()
+  }
+}
+
+test "the commands agree with a plain model" (steps: List<Step>) with scenarios {
+  with_queue(() => check_against_model(steps))
 }
