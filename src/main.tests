@@ -1,6 +1,8 @@
 import server/scenarios {
-  CommandResult, move_clock, power_loss, read_file, run_command, start_command, write_file,
+  CommandResult, check_all_or_nothing, check_concurrent, move_clock, power_loss, read_file,
+  run_command, set_disk_fault, start_command, write_file,
 }
+import tasks
 import time
 import ./model { Model, Step }
 import ./helpers { failure, output_of, without_deadline }
@@ -145,4 +147,92 @@ fn check_against_model(steps: [Step]) {
 
 test "the commands agree with a plain model" (steps: List<Step>) with scenarios {
   with_queue(() => check_against_model(steps))
+}
+
+// Parcel a is set aside, b is held under delivery 2, and c is waiting.
+fn with_busy_queue(scene: fn()) {
+  with_queue(() => {
+    _ = output_of("add a --attempts 1")
+    _ = output_of("add b c")
+    _ = output_of("claim ann")
+    move_clock(1h)
+    _ = output_of("claim bob --hold 24h")
+    scene()
+  })
+}
+
+table Action | arguments: Str {
+  init       | "q init"
+  add        | "q add d e"
+  claim_one  | "q claim cat --hold 24h"
+  ack        | "q ack b 2"
+  resolve    | "q resolve a"
+  list       | "q list"
+}
+
+test "whatever fails, a command happens completely or not at all" with scenarios {
+  with_busy_queue(() => check_all_or_nothing(each(Action.all).arguments, reads: ["q list"]))
+}
+
+test "whatever fails, a queue is made completely or not at all" with scenarios {
+  scenarios.run(main, autostart: false, () => check_all_or_nothing("q init", reads: ["q list"]))
+}
+
+test "two commands at once act as if one ran after the other" with scenarios {
+  with_busy_queue(() => {
+    check_concurrent(each(Action.all).arguments, each(Action.all).arguments, reads: ["q list"])
+  })
+}
+
+test "a late acknowledgment and a new claim can't both succeed" with scenarios {
+  with_queue(() => {
+    _ = output_of("add a")
+    _ = output_of("claim ann")
+    move_clock(1h)
+    commands = ["q ack a 1", "q claim bob --hold 24h"]
+    outcomes = simulate(only: [], () => tasks.map_index(2, i => run_command(commands[i])))
+
+    codes = (outcomes[0].exit_code, outcomes[1].exit_code)
+    expect codes == (0, 3) or codes == (1, 0)
+    expect output_of("list") == outcomes[1].stdout
+  })
+}
+
+test "whatever fails, inspectors who claim at once keep different parcels" with scenarios {
+  with_queue(() => {
+    _ = output_of("add a b c")
+    outcomes = simulate(() => {
+      tasks.map_index(4, i => run_command("q claim inspector{i} --hold 100000h"))
+    })
+
+    // Each line that was printed is still the parcel's own, so no two are for the same parcel.
+    power_loss()
+    listing = output_of("list").lines().map(line => "{line}\n")
+    expect listing.size == 3
+    for outcome in outcomes {
+      if outcome.exit_code == 0 or outcome.stdout != "" { expect listing.has(outcome.stdout) }
+    }
+  })
+}
+
+test "whatever failed before, what's shown and confirmed next survives a power cut" with scenarios {
+  with_busy_queue(() => {
+    _ = simulate(() => run_command("q add {"x".repeat(5000)}"))
+    if each(false, true) { _ = output_of("ack b 2") }
+    shown = output_of("list")
+    power_loss()
+    expect output_of("list") == shown
+  })
+}
+
+test "a full disk changes nothing, and the queue can still be listed" with scenarios {
+  with_busy_queue(() => {
+    listing = output_of("list")
+    set_disk_fault(:full)
+    expect run_command("q claim cat").exit_code == 4
+    expect output_of("list") == listing
+
+    set_disk_fault(:ok)
+    expect without_deadline(output_of("claim cat")) == "c\theld\t1/3\t3\tcat"
+  })
 }
