@@ -1,17 +1,22 @@
-// Bytes in a folder, which can be added to all or nothing.
+// Bytes in a folder, which can be added to or replaced, all or nothing.
 //
-// The bytes are in the file `log`. The file `head` says how many of them count, and has their
-// checksum. An append writes and syncs the log, and then replaces the head by a rename, which is
-// the moment when it happens. So whatever lies past the head's size is half-written and is ignored,
-// and whatever is wrong before it is damage and is reported.
+// The bytes are in a log file. The file `head` says which log that is, how many of its bytes count,
+// and what their checksum is. A change writes and syncs a log, and then replaces the head by a
+// rename, which is the moment when it happens. So whatever lies past the head's size is
+// half-written and is ignored, and whatever is wrong before it is damage and is reported.
 import bytes { Bytes }
 import crc
 import io
 
 const head_name = "head"
-const log_name = "log"
 
-data Head { size: Size, checksum: u32 }
+// Two names take turns, so that a rewrite never touches the log that's in use.
+table LogFile | file_name: Str {
+  a           | "log.a"
+  b           | "log.b"
+}
+
+data Head { log: LogFile, size: Size, checksum: u32 }
 Head is Bytes { is_saved = true }
 
 pub data Missing {}
@@ -27,7 +32,7 @@ pub type Journal { folder: io.Folder, lock: io.Lock, head: Head }
 pub fn create(path: Path) {
   folder = io.Folder.open_or_create(path)
   _lock = folder.lock()
-  if read_head(folder) is none { save_head(folder, Head { size: 0, checksum: 0 }) }
+  if read_head(folder) is none { save_head(folder, Head { log: :a, size: 0, checksum: 0 }) }
 }
 
 pub fn open(path: Path) -> Journal {
@@ -37,11 +42,11 @@ pub fn open(path: Path) -> Journal {
   Journal { folder, lock, head }
 }
 
-// Returns all that has been appended.
+// Returns what the last rewrite saved, and all that has been appended since.
 pub fn Journal.contents(self) -> List<u8> {
   if @head.size == 0 { return [] }
 
-  log = @folder.open(log_name) catch io.Error { reason: :missing, .. } { fail @damage() }
+  log = @folder.open(@head.log.file_name) catch io.Error { reason: :missing, .. } { fail @damage() }
   if log.size() < @head.size { fail @damage() }
   contents = log.read_exact(0, @head.size) else fail @damage()
   if crc.crc32c(0, contents) != @head.checksum { fail @damage() }
@@ -49,7 +54,7 @@ pub fn Journal.contents(self) -> List<u8> {
 }
 
 // The failure for a log that doesn't hold what it should.
-pub fn Journal.damage(self) -> Damaged { Damaged { file: @folder.name_of(log_name) } }
+pub fn Journal.damage(self) -> Damaged { Damaged { file: @folder.name_of(@head.log.file_name) } }
 
 // If this fails, drop the journal and open it again before another change.
 pub fn Journal.append(edit self, record: [u8]) {
@@ -57,7 +62,7 @@ pub fn Journal.append(edit self, record: [u8]) {
   claim after io.File.sync(_) returned _ { io.File.write_at never called }
   claim if succeeds { save_head returned _ }
 
-  log = @folder.open_to_write(log_name)
+  log = @folder.open_to_write(@head.log.file_name)
 
   // Writing over what's left isn't enough. After a failed sync, a block that was new may never
   // reach the disk again until it has been cut off.
@@ -65,9 +70,29 @@ pub fn Journal.append(edit self, record: [u8]) {
   log.write_at(@head.size, record)
   log.sync()
 
-  head = Head { size: @head.size + record.size, checksum: crc.crc32c(@head.checksum, record) }
+  head = Head {
+    log: @head.log,
+    size: @head.size + record.size,
+    checksum: crc.crc32c(@head.checksum, record),
+  }
+
   save_head(@folder, head)
   @head = head
+}
+
+// Replaces the contents. If this fails, drop the journal, as after `append`.
+pub fn Journal.rewrite(edit self, contents: [u8]) {
+  // The old log goes only when nothing can lead to it any more.
+  claim before io.Folder.remove(_, _, _) { save_head returned _ }
+
+  previous = @head.log
+  log: LogFile = if previous == :a { :b } else { :a }
+  @folder.save(log.file_name, contents)
+
+  head = Head { log, size: contents.size, checksum: crc.crc32c(0, contents) }
+  save_head(@folder, head)
+  @head = head
+  @folder.remove(previous.file_name)
 }
 
 // The head's own checksum comes first in its file.
@@ -85,7 +110,7 @@ fn read_head(folder: io.Folder) -> Head? {
   damaged = Damaged { file: folder.name_of(head_name) }
   saved = folder.read(head_name) catch io.Error { reason: :missing, .. } {
     // The head is made first and never removed, so a log without one mustn't be started afresh.
-    if folder.exists(log_name) { fail damaged }
+    if LogFile.all.any(log => folder.exists(log.file_name)) { fail damaged }
     return none
   }
 

@@ -7,6 +7,11 @@ fn append(record: Str) {
   journal.append(record)
 }
 
+fn rewrite(text: Str) {
+  var journal = open("q")
+  journal.rewrite(text)
+}
+
 fn contents() -> Text { open("q").contents().utf8_lossy() }
 
 fn create_with_two_records() {
@@ -26,15 +31,15 @@ test "what was appended reads back, and creating the journal again keeps it" {
 
 test "a half-written record is ignored, and the next append cuts it off" {
   create_with_two_records()
-  Fs.files["q/log"] = copy "one,two,a long record that was cut sh".bytes
+  Fs.files["q/log.a"] = copy "one,two,a long record that was cut sh".bytes
   expect contents() == "one,two,"
   append("three,")
-  expect Fs.files["q/log"] == "one,two,three,".bytes
+  expect Fs.files["q/log.a"] == "one,two,three,".bytes
 }
 
 test "any flipped bit or lost end is reported as damage" {
   create_with_two_records()
-  name = each("q/head", "q/log")
+  name = each("q/head", "q/log.a")
   whole = copy Fs.files[name]
   for at in 0..whole.size {
     Fs.files[name] = copy whole[..at]
@@ -50,7 +55,7 @@ test "any flipped bit or lost end is reported as damage" {
 
 test "a missing file is damage, and not an empty journal" {
   create_with_two_records()
-  name = each("q/head", "q/log")
+  name = each("q/head", "q/log.a")
   io.remove("q/{name.trim_prefix("q/")}")
   create("q") catch _ {}
   expect contents() fails Damaged { file: name }
@@ -81,4 +86,31 @@ test "an append that follows a failed one survives a power cut" {
   append("y".repeat(10_000))
   Disk.restart(each(0..10))
   expect contents() == expected
+}
+
+test "a rewrite replaces the contents, and leaves one log" {
+  create_with_two_records()
+  rewrite("both,")
+  append("three,")
+  expect contents() == "both,three," and io.list_names("q") == ["head", "log.b"]
+  rewrite("all,")
+  expect contents() == "all," and io.list_names("q") == ["head", "log.a"]
+}
+
+test "a power cut during a rewrite leaves the old contents or the new" {
+  create_with_two_records()
+  Disk.garbles_torn_writes = true
+  Disk.power_loss_after = each(0..24)
+  is_confirmed = {
+    rewrite("both,")
+    true
+  } catch _ {
+    false
+  }
+
+  Disk.restart(each(0..10))
+  expect contents() == "both," or (not is_confirmed and contents() == "one,two,")
+
+  rewrite("again,")
+  expect contents() == "again,"
 }

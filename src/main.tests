@@ -1,6 +1,6 @@
 import server/scenarios {
   CommandResult, check_all_or_nothing, check_concurrent, move_clock, power_loss, read_file,
-  run_command, set_disk_fault, start_command, write_file,
+  read_file_bytes, run_command, set_disk_fault, start_command, write_file,
 }
 import tasks
 import time
@@ -107,9 +107,9 @@ test "a bad command line changes nothing" with scenarios {
 test "a damaged queue is reported and left as it is" with scenarios {
   with_queue(() => {
     _ = output_of("add a")
-    write_file("q/log", "x")
-    expect run_command("q {each("list", "add b")}") == failure(4, "q/log is damaged or missing")
-    expect read_file("q/log") == "x"
+    write_file("q/log.a", "x")
+    expect run_command("q {each("list", "add b")}") == failure(4, "q/log.a is damaged or missing")
+    expect read_file("q/log.a") == "x"
   })
 }
 
@@ -235,4 +235,28 @@ test "a full disk changes nothing, and the queue can still be listed" with scena
     set_disk_fault(:ok)
     expect without_deadline(output_of("claim cat")) == "c\theld\t1/3\t3\tcat"
   })
+}
+
+// The busy queue, with a log so long that its next change compacts it.
+fn with_long_log(scene: fn()) {
+  with_busy_queue(() => {
+    _ = output_of("add{" c".repeat(101)}")
+    expect read_file_bytes("q/log.b") is none
+    scene()
+    _ = output_of("add c")
+    expect read_file_bytes("q/log.b") is not none
+  })
+}
+
+test "whatever fails during a compaction, the change is whole and nothing is lost" with scenarios {
+  with_long_log(() => {
+    command = each("q claim cat --hold 24h", "q ack b 2")
+    check_all_or_nothing(command, reads: ["q list"], ignored_files: [
+      "q/head", "q/log.a", "q/log.b",
+    ])
+  })
+}
+
+test "other commands wait for a compaction" with scenarios {
+  with_long_log(() => check_concurrent("q ack b 2", each(Action.all).arguments, reads: ["q list"]))
 }

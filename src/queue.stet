@@ -1,4 +1,5 @@
 // The queue's rules. Nothing here reads a clock or a file: each change comes with its time.
+import bytes { Bytes }
 
 pub type Attempts = Int where it >= 1, "has to be at least 1"
 
@@ -38,6 +39,8 @@ pub type Queue {
   claim every _, item in @items {
     if item.latest_delivery is some(delivery) { delivery.number < @next_delivery }
   }
+
+pub Queue is Bytes
 
 pub fn Queue.new() -> Queue { Queue {} }
 

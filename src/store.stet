@@ -1,24 +1,33 @@
-// A queue kept in a journal, as the list of changes that made it.
+// A queue kept in a journal, as a snapshot and the changes that were made after it.
 import bytes { Bytes }
+import io
 import ./journal { Journal }
 import ./queue { Change, Queue }
 
-type Record = change(change: Change, at: Moment)
+// So many entries are worth no compaction, however few parcels there are.
+const spare_entries = 100
+
+type Record = change(change: Change, at: Moment) | snapshot(Queue)
 Record is Bytes { is_saved = true }
 
 claim every record: Record { bytes.try_decode<Record>(bytes.encode(record)) == record }
 
 // One process's turn at the queue. Others wait until it's committed or dropped.
-pub type Store { journal: Journal, pub readonly queue: Queue, pub readonly now: Moment }
+pub type Store {
+  journal: Journal,
+  entries: Int,  // how many times the journal names a parcel
+  pub readonly queue: Queue,
+  pub readonly now: Moment,
+}
 
 pub fn create(path: Path) { journal.create(path) }
 
 pub fn open(path: Path) -> Store {
   opened = journal.open(path)
-  queue = replay(opened.contents()) else fail opened.damage()
+  (replayed, entries) = replay(opened.contents()) else fail opened.damage()
 
   // The clock is read last, so that waiting for a turn doesn't shorten a delivery.
-  Store { journal: opened, queue, now: Clock.now() }
+  Store { journal: opened, entries, queue: replayed, now: Clock.now() }
 }
 
 // Makes the change durable, ends the turn and returns the new queue.
@@ -33,17 +42,47 @@ pub fn Store.commit(take self, change: Change) -> Queue {
 
   @queue.apply(change, @now)
   @journal.append(bytes.encode(Record.change(change, @now)))
+
+  if @entries + entries_in(change) > 2 * @queue.items.size + spare_entries { @compact() }
   take @queue
 }
 
-// Returns none if the bytes aren't records that this program could have written.
-fn replay(contents: [u8]) -> Queue? {
-  var replayed = Queue.new(), position = 0
+// The change is safe by now, so a failure here mustn't be reported as the change's.
+fn Store.compact(edit self) {
+  @journal.rewrite(bytes.encode(Record.snapshot(@queue))) catch e {
+    cause = match e {
+      io.Error(error) => error
+      journal.Unconfirmed(unconfirmed) => unconfirmed.cause
+    }
+
+    Log.line("returnq: the change is saved, but the log couldn't be compacted: {cause}")
+  }
+}
+
+fn entries_in(change: Change) -> Int {
+  match change {
+    :add(parcels, _) => parcels.size
+    :deliver(_, _, _) | :acknowledge(_, _) | :resolve(_) => 1
+  }
+}
+
+// Returns the queue and the number of entries, or none if this program couldn't have written the
+// bytes.
+fn replay(contents: [u8]) -> (Queue, Int)? {
+  var replayed = Queue.new(), entries = 0, position = 0
   while position < contents.size {
-    match try bytes.try_decode_at<Record>(contents, edit position) {
-      :change(change, at) => replayed.apply(change, at) catch _ { return none }
+    record = try bytes.try_decode_at<Record>(contents, edit position)
+    match take record {
+      :change(change, at) => {
+        replayed.apply(change, at) catch _ { return none }
+        entries += entries_in(change)
+      }
+      :snapshot(saved) => {
+        entries += saved.items.size
+        replayed = saved
+      }
     }
   }
 
-  replayed
+  (replayed, entries)
 }

@@ -35,5 +35,25 @@ test "a record that makes no sense is damage, even with a good checksum" {
   create("q")
   impossible = bytes.encode(Record.change(:resolve("a"), Clock.now()))
   append_raw(each(impossible, concat(["nonsense"])))
-  expect open("q") fails journal.Damaged { file: "q/log" }
+  expect open("q") fails journal.Damaged { file: "q/log.a" }
+}
+
+test "the files stay small as parcels pass through, and compacting loses nothing" {
+  create("q")
+  deadline = Clock.now() + 1h
+  _ = commit(:add(["held", "waiting"], 2))
+  _ = commit(:deliver("held", "ann", deadline))
+  for delivery in 2..200 {
+    changes: List<Change> = [
+      :add(["a"], 1),
+      :deliver("a", "bob", deadline),
+      :acknowledge("a", delivery),
+    ]
+    for change in changes {
+      committed = commit(change)
+      expect open("q").queue == committed
+    }
+
+    expect Fs.files.values().sum(file => file.size) < 8000
+  }
 }
