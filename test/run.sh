@@ -26,5 +26,20 @@ expect_exit 0 "$PROGRAM" q add RMA-1
 expect_exit 0 "$PROGRAM" q list
 expect_text out "$(printf 'RMA-1\twaiting\t0/3')"
 
+# A deadline passes on the real clock.
+expect_exit 0 "$PROGRAM" q claim ann --hold 100ms
+sleep 0.2
+expect_exit 0 "$PROGRAM" q claim bob
+expect_exit 3 "$PROGRAM" q claim cat
+expect_exit 1 "$PROGRAM" q ack RMA-1 1
+expect_text err 'has gone out again'
+
+# A change stands even if its output is lost.
+if [ -w /dev/full ]; then
+  expect_exit 5 sh -c '"$PROGRAM" q ack RMA-1 2 > /dev/full'
+  expect_exit 0 "$PROGRAM" q list
+  [ ! -s out ]
+fi
+
 expect_exit 0 "$PROGRAM" --help
 expect_text out usage
