@@ -17,3 +17,18 @@
 6. Whatever a command confirmed is still there after a kill or a power cut, with its deadlines and
    attempt counts.
 7. A command that's interrupted has either happened completely or left no trace.
+
+## Other rules
+- A parcel is known by its label, compared exactly. Adding one that's in the queue, in any state,
+  succeeds, prints `already-queued`, and leaves its place and attempts as they were.
+- One `add` is one change: all of its parcels go in, or none.
+- A label or an inspector's name can't be empty, begin or end with a space, or hold a control
+  character.
+- Only `init` makes a queue, so a mistyped folder is an error. On an existing queue it does nothing.
+- Delivery numbers count up across the whole queue, and are never used twice.
+- Anyone who gives the parcel and its latest delivery's number can acknowledge it. Inspectors' names
+  are for the listing, and aren't checked.
+- An acknowledgment that's repeated is refused, since the parcel isn't in the queue any more.
+- Deadlines follow the machine's clock. If it's set back, a parcel whose deadline had passed is held
+  by its latest inspector again, even one that was set aside. No earlier delivery comes back.
+- If compacting fails, the command warns and still succeeds, since its change is saved.
