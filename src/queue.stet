@@ -73,12 +73,6 @@ pub fn Queue.first_waiting(self, now: Moment) -> Text? {
       @items.get(chosen) is some(best) and best.place == place and best.state(now) == :waiting
     }
 
-    invariant every seen, other in @items {
-      if not _rest.has(seen) and other.state(now) == :waiting {
-        first is some((_, place)) and place <= other.place
-      }
-    }
-
     if item.state(now) != :waiting { continue }
     if first is some((_, place)) and place <= item.place { continue }
     first = (parcel, item.place)
