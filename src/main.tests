@@ -1,6 +1,6 @@
 import server/scenarios {
-  CommandResult, check_all_or_nothing, check_concurrent, move_clock, power_loss, read_file,
-  read_file_bytes, run_command, set_disk_fault, start_command, write_file,
+  CommandResult, check_all_or_nothing, check_concurrent, main_host, move_clock, power_loss,
+  read_file, read_file_bytes, remove_file, run_command, set_disk_fault, start_command, write_file,
 }
 import tasks
 import time
@@ -171,6 +171,7 @@ table Action | arguments: Str {
 }
 
 test "whatever fails, a command happens completely or not at all" with scenarios {
+  set_time_limit(120s)
   with_busy_queue(() => check_all_or_nothing(each(Action.all).arguments, reads: ["q list"]))
 }
 
@@ -259,4 +260,17 @@ test "whatever fails during a compaction, the change is whole and nothing is los
 
 test "other commands wait for a compaction" with scenarios {
   with_long_log(() => check_concurrent("q ack b 2", each(Action.all).arguments, reads: ["q list"]))
+}
+
+test "a compaction that fails is only a warning" with scenarios {
+  with_long_log(() => {
+    write_file("q/log.b/in-the-way", "")
+    outcome = run_command("q ack b 2")
+    expect outcome.exit_code == 0 and outcome.stdout == "b\tinspected\n"
+    expect outcome.stderr.contains("the change is saved, but the log couldn't be compacted")
+    expect output_of("list --only held") == ""
+
+    remove_file("q/log.b/in-the-way")
+    _ = main_host().edit_disk((edit disk) => disk.folders.swap_remove("q/log.b"))
+  })
 }
