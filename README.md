@@ -28,8 +28,9 @@ attempt. A supervisor takes such a parcel out with `returnq DIR resolve PARCEL`.
 | 4 | The queue is missing or damaged, or the disk failed. The message says if the change may have been saved |
 | 5 | Done, but the output was lost |
 
-After a kill it's safe to run `init`, `add`, `ack` or `resolve` again. A killed `claim` may have
-taken a parcel: `list` shows it under the inspector's name, and otherwise its deadline frees it.
+After a kill, run `init`, `add`, `ack` or `resolve` again: `add` skips parcels that are still in the
+queue. A killed `claim` may have taken a parcel. `list` then shows it under the inspector's name, and
+its deadline passes as usual.
 
 ## The files
 `log.a` or `log.b` holds a snapshot and the changes since. `head` says which log is in use, how many
@@ -53,9 +54,9 @@ For every queue, change and time (src/queue.stet):
 - The search for a parcel finds a waiting one with the lowest place, if there is any. A parcel keeps
   its place, and new ones go behind those that were there.
 
-For saving: a command commits at most one change, which these rules accepted, and succeeds only
-after the head is saved. An append syncs the log before it saves the head. A record decodes as what
-was encoded.
+For saving: `add`, `claim`, `ack` and `resolve` each commit at most one change, which these rules
+accepted, and succeed only after the head is saved. An append syncs the log before it saves the head.
+A record decodes as what was encoded.
 
 ## What's only tested
 - That this survives crashes. The real program runs on a simulated machine, with a kill, a power cut
