@@ -226,11 +226,57 @@ test "whatever failed before, what's shown and confirmed next survives a power c
   })
 }
 
+const nothing_changed = "returnq: nothing was changed: "
+const in_doubt = "returnq: the change may or may not have been saved: "
+const output_lost = "returnq: the command was carried out, but its output was lost: "
+
+// An inspector acts on the message, so it has to be true whichever call fails.
+test "a command that meets a failure says truly whether its change was saved" with scenarios {
+  with_busy_queue(() => {
+    command = each(Action.add, :claim_one, :ack, :resolve).arguments
+    earlier = output_of("list")
+    outcome = simulate(only: [:error, :cut_short], () => run_command(command))
+    if each(false, true) { power_loss() }
+    is_changed = output_of("list") != earlier
+
+    match outcome.exit_code {
+      0 => expect is_changed
+      5 => expect is_changed and outcome.stderr.starts_with(output_lost)
+      else => {
+        expect outcome.exit_code == 4 and outcome.stdout == ""
+        expect outcome.stderr.starts_with(in_doubt)
+          or (outcome.stderr.starts_with(nothing_changed) and not is_changed)
+      }
+    }
+  })
+}
+
+// A change has five syncs: the old head's name, the log's name, the log, the new head and its name.
+test "a change is in doubt only once its head is being saved" with scenarios {
+  with_busy_queue(() => {
+    (good_syncs, message, is_shown) = each(
+      (0, nothing_changed, false),
+      (1, nothing_changed, false),
+      (2, nothing_changed, false),
+      (3, in_doubt, false),
+      (4, in_doubt, true),
+    )
+
+    set_disk_fault(:error_after(good_syncs))
+    outcome = run_command("q claim cat")
+    expect outcome.exit_code == 4 and outcome.stdout == "" and outcome.stderr.starts_with(message)
+
+    set_disk_fault(:ok)
+    expect output_of("list").contains("cat") == is_shown
+  })
+}
+
 test "a full disk changes nothing, and the queue can still be listed" with scenarios {
   with_busy_queue(() => {
     listing = output_of("list")
     set_disk_fault(:full)
-    expect run_command("q claim cat").exit_code == 4
+    outcome = run_command("q claim cat")
+    expect outcome.exit_code == 4 and outcome.stderr.starts_with(nothing_changed)
     expect output_of("list") == listing
 
     set_disk_fault(:ok)
