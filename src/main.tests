@@ -36,6 +36,38 @@ test "a claim's deadline is its time plus the hold" with scenarios {
   })
 }
 
+// Runs a command that has to wait for its turn until an hour has passed.
+fn run_after_waiting(command: Str) -> CommandResult {
+  process = main_host().run_function(() => {
+    _turn = journal.open("q")
+    waiting = start_command("q {command}")
+    expect waiting.wait_for_exit(1s) is none
+    move_clock(1h)
+    waiting
+  })
+
+  exit_code = process.wait_for_exit(1m) else panic("the command never got its turn")
+  CommandResult { exit_code, stdout: process.stdout(), stderr: process.stderr() }
+}
+
+test "waiting for a turn doesn't shorten a delivery" with scenarios {
+  with_queue(() => {
+    _ = output_of("add a")
+    line = run_after_waiting("claim ann --hold 15m").stdout
+    move_clock(14m)
+    expect without_deadline(line) == "a\theld\t1/3\t1\tann" and output_of("list") == line
+  })
+}
+
+test "deadlines are judged at the time of a command's turn" with scenarios {
+  with_queue(() => {
+    _ = output_of("add a --attempts 1")
+    _ = output_of("claim ann --hold 15m")
+    expect run_after_waiting("ack a 1")
+      == failure(1, "refused: the parcel is set aside for a supervisor")
+  })
+}
+
 test "a late acknowledgment is refused, and the newer delivery stands" with scenarios {
   with_queue(() => {
     _ = output_of("add a")

@@ -23,10 +23,13 @@ pub type Store {
 pub fn create(path: Path) { journal.create(path) }
 
 pub fn open(path: Path) -> Store {
+  // The clock is read last, so that waiting for a turn doesn't shorten a delivery.
+  claim before Clock.now() { replay returned _ }
+  claim before replay(_) { journal.open(path) returned _ }
+  claim if succeeds { last Clock.now returned result.now }
+
   opened = journal.open(path)
   (replayed, entries) = replay(opened.contents()) else fail opened.damage()
-
-  // The clock is read last, so that waiting for a turn doesn't shorten a delivery.
   Store { journal: opened, entries, queue: replayed, now: Clock.now() }
 }
 
