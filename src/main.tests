@@ -154,7 +154,22 @@ test "a reader that goes away ends the tool with 141" with scenarios {
   })
 }
 
+// Replaces each deadline with its whole minutes since `start`. Commands take some milliseconds,
+// which the model doesn't count.
+fn with_minutes(output: Str, start: Moment) -> Text {
+  lines = output.split('\n').map(line => {
+    if line.cut_last('\t') is (fields, some(last)) and time.parse(last) is some(deadline) {
+      "{fields}\t{(deadline - start).ms().floor_div(60_000)}"
+    } else {
+      Text(line)
+    }
+  })
+
+  lines.join("\n")
+}
+
 fn check_against_model(steps: [Step]) {
+  start = Clock.now()
   var expected = Model {}
   for step in steps {
     match step {
@@ -168,17 +183,49 @@ fn check_against_model(steps: [Step]) {
       }
       :power_cut => power_loss()
       :run(action) => {
-        (command, is_accepted) = expected.run(action)
-        expect (run_command("q {command}").exit_code == 0) == is_accepted
+        (command, expected_outcome) = expected.run(action)
+        outcome = run_command("q {command}")
+        expect CommandResult { ..outcome, stdout: with_minutes(outcome.stdout, start) }
+          == expected_outcome
       }
     }
 
-    expect output_of("list").lines().map(line => without_deadline(line)) == expected.listing()
+    expect with_minutes(output_of("list"), start) == expected.listing(none)
+    for state in ["waiting", "held", "set-aside"] {
+      expect with_minutes(output_of("list --only {state}"), start) == expected.listing(state)
+    }
   }
 }
 
 test "the commands agree with a plain model" (steps: List<Step>) with scenarios {
   with_queue(() => check_against_model(steps))
+}
+
+// Generated steps seldom get this far, so here is every state at once, and every refusal.
+test "the commands agree with the model on a busy day" with scenarios {
+  with_queue(() => check_against_model([
+    :run(:add([:c, :a, :c], 1)),
+    :run(:add([:b, :a], 2)),
+    :run(:claim(:ann, :brief)),
+    :run(:claim(:bob, :long)),
+    :later,
+    :run(:ack(:c, 1)),
+    :run(:resolve(:a)),
+    :run(:claim(:ann, :brief)),
+    :run(:claim(:bob, :brief)),
+    :later,
+    :clock_set_back,
+    :later,
+    :run(:claim(:bob, :long)),
+    :power_cut,
+    :run(:ack(:b, 1)),
+    :run(:resolve(:c)),
+    :run(:resolve(:c)),
+    :run(:add([:c], 3)),
+    :run(:ack(:a, 2)),
+    :run(:ack(:a, 2)),
+    :run(:init),
+  ]))
 }
 
 // Parcel a is set aside, b is held under delivery 2, and c is waiting.

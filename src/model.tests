@@ -1,19 +1,28 @@
 // A plain version of the queue, written from the spec's words. It shares no code with the program.
+import server/scenarios { CommandResult }
+import ./helpers { failure }
 
 pub type Parcel = a | b | c  // With only three, steps often name the same one.
+pub type Parcels = List<Parcel> where 1 <= it.size <= 3
+pub type Inspector = ann | bob
 pub type Attempts = Int where 1 <= it <= 3
 pub type Age = Int where 0 <= it <= 3
 
+pub table Hold | minutes: Int {
+  brief        | 5
+  long         | 20
+}
+
 pub type Action =
-  | add(Parcel, Attempts)
-  | claim_briefly
-  | claim_for_long
+  | init
+  | add(Parcels, Attempts)
+  | claim(Inspector, Hold)
   | ack(Parcel, Age)  // Age 0 is the last delivery that anyone got, and 1 the one before it.
   | resolve(Parcel)
 
 pub type Step = run(Action) | later | clock_set_back | power_cut
 
-pub data Handout { number: Int, until: Int }
+pub data Handout { number: Int, inspector: Inspector, until: Int }
 pub data Entry { parcel: Parcel, allowed: Int, handouts: List<Handout> = [] }
 pub data Model { line: List<Entry> = [], minute: Int = 0, deliveries: Int = 0 }
 
@@ -22,51 +31,89 @@ fn Entry.state(self, minute: Int) -> Str {
   if @handouts.size == @allowed { "set-aside" } else { "waiting" }
 }
 
-// Returns the action's command line, and whether it should be accepted.
-pub fn Model.run(edit self, action: Action) -> (Text, Bool) {
-  minute = @minute
+// The deadline is given as its minute.
+fn Entry.line(self, minute: Int) -> Text {
+  delivery = if @handouts.last() is some(last) {
+    "{last.number}\t{last.inspector.name}\t{last.until}"
+  } else {
+    "-\t-\t-"
+  }
+
+  "{@parcel.name}\t{@state(minute)}\t{@handouts.size}/{@allowed}\t{delivery}\n"
+}
+
+fn refused(reason: Str) -> CommandResult { failure(1, "refused: the parcel {reason}") }
+
+// Returns the action's command line, and all that it should print and exit with.
+pub fn Model.run(edit self, action: Action) -> (Text, CommandResult) {
   match action {
-    :add(parcel, allowed) => {
-      if not @line.any(entry => entry.parcel == parcel) { @line.push(Entry { parcel, allowed }) }
-      ("add {parcel.name} --attempts {allowed}", true)
+    :init => ("init", CommandResult {})
+    :add(parcels, allowed) => {
+      labels = parcels.map(parcel => parcel.name).join(" ")
+      ("add {labels} --attempts {allowed}", @add(parcels, allowed))
     }
-    :claim_briefly => ("claim ann --hold 5m", @hand_out(5))
-    :claim_for_long => ("claim ann --hold 20m", @hand_out(20))
+    :claim(inspector, hold) =>
+      ("claim {inspector.name} --hold {hold.minutes}m", @hand_out(inspector, hold))
     :ack(parcel, age) => {
       number = @deliveries - age
-      is_accepted = @remove(entry => {
-        entry.parcel == parcel
-          and entry.handouts.last()?.number == number
-          and entry.state(minute) != "set-aside"
-      })
-
-      ("ack {parcel.name} {number}", is_accepted)
+      ("ack {parcel.name} {number}", @acknowledge(parcel, number))
     }
-    :resolve(parcel) => {
-      is_accepted = @remove(entry => entry.parcel == parcel and entry.state(minute) == "set-aside")
-      ("resolve {parcel.name}", is_accepted)
-    }
+    :resolve(parcel) => ("resolve {parcel.name}", @resolve(parcel))
   }
 }
 
-fn Model.hand_out(edit self, minutes: Int) -> Bool {
-  position = @line.find_where(entry => entry.state(@minute) == "waiting") else return false
+fn Model.position_of(self, parcel: Parcel) -> Int? {
+  @line.find_where(entry => entry.parcel == parcel)
+}
+
+fn Model.add(edit self, parcels: [Parcel], allowed: Int) -> CommandResult {
+  var stdout = ""
+  for parcel in parcels {
+    if @position_of(parcel) is none {
+      @line.push(Entry { parcel, allowed })
+      stdout.add("{parcel.name}\tadded\n")
+    } else {
+      stdout.add("{parcel.name}\talready-queued\n")
+    }
+  }
+
+  CommandResult { stdout }
+}
+
+fn Model.hand_out(edit self, inspector: Inspector, hold: Hold) -> CommandResult {
+  position = @line.find_where(entry => entry.state(@minute) == "waiting")
+    else return failure(3, "no parcel is waiting")
+
   @deliveries += 1
-  @line[position].handouts.push(Handout { number: @deliveries, until: @minute + minutes })
-  true
+  handout = Handout { number: @deliveries, inspector, until: @minute + hold.minutes }
+  @line[position].handouts.push(handout)
+  CommandResult { stdout: @line[position].line(@minute) }
 }
 
-fn Model.remove(edit self, matches: fn(Entry) -> Bool) -> Bool {
-  position = @line.find_where(matches) else return false
+fn Model.acknowledge(edit self, parcel: Parcel, number: Int) -> CommandResult {
+  position = @position_of(parcel) else return refused("isn't in the queue")
+  if @line[position].handouts.last()?.number != number {
+    return refused("has gone out again, or never had that delivery")
+  }
+
+  if @line[position].state(@minute) == "set-aside" {
+    return refused("is set aside for a supervisor")
+  }
+
   _ = @line.remove(position)
-  true
+  CommandResult { stdout: "{parcel.name}\tinspected\n" }
 }
 
-// The lines of `list`, without their deadlines.
-pub fn Model.listing(self) -> List<Text> {
-  @line.map(entry => {
-    delivery = if entry.handouts.last() is some(last) { "{last.number}\tann" } else { "-\t-" }
-    attempts = "{entry.handouts.size}/{entry.allowed}"
-    "{entry.parcel.name}\t{entry.state(@minute)}\t{attempts}\t{delivery}"
-  })
+fn Model.resolve(edit self, parcel: Parcel) -> CommandResult {
+  position = @position_of(parcel) else return refused("isn't in the queue")
+  if @line[position].state(@minute) != "set-aside" { return refused("isn't set aside") }
+
+  _ = @line.remove(position)
+  CommandResult { stdout: "{parcel.name}\tresolved\n" }
+}
+
+// What `list` prints, for one state or for all.
+pub fn Model.listing(self, only: Str?) -> Text {
+  shown = @line.filter(entry => only is none or only == entry.state(@minute))
+  shown.map(entry => entry.line(@minute)).join("")
 }
