@@ -42,7 +42,18 @@ pub type Queue {
 
 pub Queue is Bytes
 
-pub fn Queue.new() -> Queue { Queue {} }
+// This isn't a claim on the type, since reading a snapshot would then compare every two parcels.
+pub spec fn Queue.has_distinct_places(self) -> Bool {
+  every parcel, item in @items {
+    every other, other_item in @items { parcel == other or item.place != other_item.place }
+  }
+}
+
+pub fn Queue.new() -> Queue {
+  claim result.items.is_empty() and result.has_distinct_places()
+
+  Queue {}
+}
 
 pub type Change =
   | add(parcels: List<Text>, allowed_attempts: Attempts)
@@ -64,6 +75,13 @@ pub fn Queue.first_waiting(self, now: Moment) -> Text? {
   claim if result is some(parcel) {
     @items.get(parcel) is some(first) and first.state(now) == :waiting and every _, item in @items {
       if item.state(now) == :waiting { first.place <= item.place }
+    }
+  }
+
+  // Nobody ties with it, so the answer doesn't depend on how the map is ordered.
+  claim if @has_distinct_places() and result is some(parcel) {
+    every other, item in @items {
+      if other != parcel and item.state(now) == :waiting { @is_ahead(parcel, other) }
     }
   }
 
@@ -98,6 +116,20 @@ spec fn Queue.allows(self, change: Change, now: Moment) -> Bool {
   }
 }
 
+// Both parcels are in the queue, and the first is nearer the front.
+pub spec fn Queue.is_ahead(self, first: Text, second: Text) -> Bool {
+  @items.get(first) is some(ahead)
+    and @items.get(second) is some(behind)
+    and ahead.place < behind.place
+}
+
+// The parcel at this position isn't in the queue, and the list hasn't named it before.
+pub spec fn Queue.is_new(self, parcels: [Text], position: Int) -> Bool {
+  parcels.get(position) is some(parcel)
+    and not @items.has(parcel)
+    and every earlier in 0..position { parcels[earlier] != parcel }
+}
+
 // The only way to change a queue.
 pub fn Queue.apply(edit self, change: Change, now: Moment) {
   claim succeeds == (old self).allows(change, now)
@@ -122,6 +154,25 @@ pub fn Queue.apply(edit self, change: Change, now: Moment) {
         and parcels.has(parcel)
         and item == Item { place: item.place, allowed_attempts }
         and item.place >= old @next_place
+    }
+  }
+
+  // They keep the order in which they were named, and no two parcels ever share a place.
+  claim if change is :add(parcels, _) {
+    every position in 0..parcels.size {
+      if (old self).is_new(parcels, position) {
+        every earlier in 0..position { @is_ahead(parcels[earlier], parcels[position]) }
+      }
+    }
+  }
+
+  claim if (old self).has_distinct_places() { @has_distinct_places() }
+
+  // Nobody jumps the line: a parcel stays ahead of those behind it, and is ahead of any that come.
+  claim every parcel, _ in old @items {
+    every other, _ in @items {
+      was_first = (old self).is_ahead(parcel, other) or not (old @items).has(other)
+      if was_first and @items.has(parcel) { @is_ahead(parcel, other) }
     }
   }
 
@@ -170,7 +221,25 @@ pub fn Queue.apply(edit self, change: Change, now: Moment) {
 
 // A parcel that's already there is left alone. A second entry could go to a second inspector.
 fn Queue.add(edit self, parcels: [Text], allowed_attempts: Attempts) {
-  for parcel in parcels {
+  claim every position in 0..parcels.size {
+    if (old self).is_new(parcels, position) {
+      every earlier in 0..position { @is_ahead(parcels[earlier], parcels[position]) }
+    }
+  }
+
+  for done, parcel in parcels {
+    invariant every position in 0..done { @items.has(parcels[position]) }
+    invariant every queued, _ in @items {
+      (old @items).has(queued) or any position in 0..done { parcels[position] == queued }
+    }
+
+    invariant every _, item in @items { item.place < @next_place }
+    invariant every position in 0..done {
+      if (old self).is_new(parcels, position) {
+        every earlier in 0..position { @is_ahead(parcels[earlier], parcels[position]) }
+      }
+    }
+
     if @items.has(parcel) { continue }
     @items[parcel] = Item { place: @next_place, allowed_attempts }
     @next_place += 1
