@@ -105,7 +105,7 @@ pub spec fn Queue.is_stale(self, parcel: Text, delivery: Int) -> Bool {
   delivery < @next_delivery and @items.get(parcel)?.latest_delivery?.number != delivery
 }
 
-spec fn Queue.allows(self, change: Change, now: Moment) -> Bool {
+pub spec fn Queue.allows(self, change: Change, now: Moment) -> Bool {
   match change {
     :add(_, _) => true
     :deliver(parcel, _, _) => @items.get(parcel) is some(item) and item.state(now) == :waiting
@@ -130,10 +130,91 @@ pub spec fn Queue.is_new(self, parcels: [Text], position: Int) -> Bool {
     and every earlier in 0..position { parcels[earlier] != parcel }
 }
 
+// How many of the first `count` parcels in the list are new.
+pub spec fn Queue.new_among(self, parcels: [Text], count: Int) -> Int {
+  if count <= 0 { return 0 }
+  @new_among(parcels, count - 1) + if @is_new(parcels, count - 1) { 1 } else { 0 }
+}
+
+// Exactly what an accepted change does. It leaves nothing open but the order inside the map.
+pub spec fn Queue.becomes(self, change: Change, later: Queue) -> Bool {
+  match change {
+    :add(parcels, allowed_attempts) => @gains(parcels, parcels.size, allowed_attempts, later)
+    :deliver(parcel, inspector, deadline) => @differs_only_in(parcel, later)
+      and later.next_delivery == @next_delivery + 1
+      and @items.get(parcel) is some(was)
+      and later.items.get(parcel) is some(item)
+      and item.attempts == was.attempts + 1
+      and item == Item {
+        ..was,
+        attempts: item.attempts,
+        latest_delivery: Delivery { number: @next_delivery, inspector, deadline },
+      }
+    :acknowledge(parcel, _) | :resolve(parcel) => @differs_only_in(parcel, later)
+      and later.next_delivery == @next_delivery
+      and not later.items.has(parcel)
+  }
+}
+
+spec fn Queue.differs_only_in(self, parcel: Text, later: Queue) -> Bool {
+  later.next_place == @next_place and every other: Text {
+    other == parcel or later.items.get(other) == @items.get(other)
+  }
+}
+
+// The new ones among the first `count` parcels have taken the next places, in order.
+spec fn Queue.gains(
+  self,
+  parcels: [Text],
+  count: Int,
+  allowed_attempts: Attempts,
+  later: Queue,
+) -> Bool {
+  later.next_delivery == @next_delivery
+    and later.next_place == @next_place + @new_among(parcels, count)
+    and (every parcel, item in @items { later.items.get(parcel) == item })
+    and (every position in 0..count {
+      if @is_new(parcels, position) {
+        later.items.get(parcels[position]) is some(item)
+          and item.place == @next_place + @new_among(parcels, position)
+          and item == Item { place: item.place, allowed_attempts }
+      }
+    })
+    and every parcel, _ in later.items {
+      @items.has(parcel)
+        or any position in 0..count { @is_new(parcels, position) and parcels[position] == parcel }
+    }
+}
+
+// The same change to equal queues gives equal queues, however their maps are ordered.
+pub proof fn outcome_is_unique(
+  one: Queue,
+  other: Queue,
+  change: Change,
+  one_later: Queue,
+  other_later: Queue,
+) {
+  require one == other, one.becomes(change, one_later), other.becomes(change, other_later)
+  claim one_later == other_later
+
+  if change is :add(parcels, _) {
+    prove every count in 0..=parcels.size {
+      one.new_among(parcels, count) == other.new_among(parcels, count)
+    } by {
+      same_are_new(one, other, parcels, count)
+    }
+  }
+}
+
+proof fn same_are_new(one: Queue, other: Queue, parcels: [Text], count: Int) {
+  require one == other
+  claim one.new_among(parcels, count) == other.new_among(parcels, count)
+}
+
 // The only way to change a queue.
 pub fn Queue.apply(edit self, change: Change, now: Moment) {
   claim succeeds == (old self).allows(change, now)
-  claim if fails { identical(self, old self) }
+  claim if fails { identical(self, old self) } else { (old self).becomes(change, self) }
 
   // A change leaves alone every parcel in the queue but the one that it names. Adding names none.
   claim every parcel, item in old @items {
@@ -221,6 +302,7 @@ pub fn Queue.apply(edit self, change: Change, now: Moment) {
 
 // A parcel that's already there is left alone. A second entry could go to a second inspector.
 fn Queue.add(edit self, parcels: [Text], allowed_attempts: Attempts) {
+  claim (old self).gains(parcels, parcels.size, allowed_attempts, self)
   claim every position in 0..parcels.size {
     if (old self).is_new(parcels, position) {
       every earlier in 0..position { @is_ahead(parcels[earlier], parcels[position]) }
@@ -228,6 +310,7 @@ fn Queue.add(edit self, parcels: [Text], allowed_attempts: Attempts) {
   }
 
   for done, parcel in parcels {
+    invariant (old self).gains(parcels, done, allowed_attempts, self)
     invariant every position in 0..done { @items.has(parcels[position]) }
     invariant every queued, _ in @items {
       (old @items).has(queued) or any position in 0..done { parcels[position] == queued }
