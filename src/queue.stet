@@ -49,8 +49,12 @@ pub spec fn Queue.has_distinct_places(self) -> Bool {
   }
 }
 
+pub spec fn Queue.is_unused(self) -> Bool {
+  @items.is_empty() and @next_place == 1 and @next_delivery == 1
+}
+
 pub fn Queue.new() -> Queue {
-  claim result.items.is_empty() and result.has_distinct_places()
+  claim result.is_unused() and result.has_distinct_places()
 
   Queue {}
 }

@@ -1,4 +1,6 @@
 // A queue kept in a journal, as a snapshot and the changes that were made after it.
+part history
+
 import bytes { Bytes }
 import io
 import ./journal { Journal }
@@ -28,6 +30,16 @@ pub fn open(path: Path) -> Store {
   claim before replay(_) { journal.open(path) returned _ }
   claim if succeeds { last Clock.now returned result.now }
 
+  // If the journal holds what `commit` saved, this gives back the queue that it returned.
+  claim if succeeds { Journal.contents returned _ }
+  claim every Journal.contents(_) returned contents {
+    every saved: Queue {
+      if restores(contents, saved) {
+        succeeds and result.queue == saved and restores(contents, result.queue)
+      }
+    }
+  }
+
   opened = journal.open(path)
   (replayed, entries) = replay(opened.contents()) else fail opened.damage()
   Store { journal: opened, entries, queue: replayed, now: Clock.now() }
@@ -41,10 +53,32 @@ pub fn Store.commit(take self, change: Change) -> Queue {
       and any Queue.apply(_, applied, at) returned _ { applied == change and at == old @now }
   }
 
-  claim if succeeds { Journal.append returned _ }
+  claim Queue.apply.calls.size <= 1 and Journal.append.calls.size <= 1
+  claim if succeeds {
+    Journal.append returned _
+      and any Queue.apply(committed, _, _) returned _ { identical(committed, result) }
+  }
+
+  claim if succeeds {
+    (old @queue).allows(change, old @now) and (old @queue).becomes(change, result)
+  }
+
+  // Whatever it leaves in the journal restores the queue that it returns.
+  claim every Journal.append(_, record) returned _ {
+    succeeds and every contents: List<u8> {
+      if restores(contents, old @queue) { restores(contents + record, result) }
+    }
+  }
+
+  claim before Journal.rewrite(_, contents) {
+    Journal.append returned _
+      and any Queue.apply(committed, _, _) returned _ { restores(contents, committed) }
+  }
 
   @queue.apply(change, @now)
-  @journal.append(bytes.encode(Record.change(change, @now)))
+  record = bytes.encode(Record.change(change, @now))
+  proof change_restores(old @queue, record, change, @now, @queue)
+  @journal.append(record)
 
   if @entries + entries_in(change) > 2 * @queue.items.size + spare_entries { @compact() }
   take @queue
@@ -52,7 +86,11 @@ pub fn Store.commit(take self, change: Change) -> Queue {
 
 // The change is safe by now, so a failure here mustn't be reported as the change's.
 fn Store.compact(edit self) {
-  @journal.rewrite(bytes.encode(Record.snapshot(@queue))) catch e {
+  claim before Journal.rewrite(_, contents) { restores(contents, old @queue) }
+
+  snapshot = bytes.encode(Record.snapshot(@queue))
+  proof snapshot_restores(snapshot, @queue)
+  @journal.rewrite(snapshot) catch e {
     cause = match e {
       io.Error(error) => error
       journal.Unconfirmed(unconfirmed) => unconfirmed.cause
@@ -72,11 +110,21 @@ fn entries_in(change: Change) -> Int {
 // Returns the queue and the number of entries, or none if this program couldn't have written the
 // bytes.
 fn replay(contents: [u8]) -> (Queue, Int)? {
+  claim every saved: Queue {
+    if restores(contents, saved) { result is some((replayed, _)) and replayed == saved }
+  }
+
   var replayed = Queue.new(), entries = 0, position = 0
+  spec var count = 0
   while position < contents.size {
+    invariant is_replayed(contents, count, position, replayed)
+
+    spec start = position
     record = try bytes.try_decode_at<Record>(contents, edit position)
+    prove is_next(contents, count, record, position)
     match take record {
       :change(change, at) => {
+        proof change_is_repeated(contents, count, start, position, replayed, change, at)
         replayed.apply(change, at) catch _ { return none }
         entries += entries_in(change)
       }
@@ -85,6 +133,8 @@ fn replay(contents: [u8]) -> (Queue, Int)? {
         replayed = saved
       }
     }
+
+    spec count += 1
   }
 
   (replayed, entries)
