@@ -19,6 +19,11 @@ table LogFile | file_name: Str {
 data Head { log: LogFile, size: Size, checksum: u32 }
 Head is Bytes { is_saved = true }
 
+// These are the bytes of the log that count.
+spec fn Head.describes(self, contents: [u8]) -> Bool {
+  @size == contents.size and @checksum == crc.crc32c_of(0, contents)
+}
+
 pub data Missing {}
 pub data Damaged { file: Text }
 
@@ -30,12 +35,19 @@ pub type Journal { folder: io.Folder, lock: io.Lock, head: Head }
 
 // Makes an empty journal, unless there's one already.
 pub fn create(path: Path) {
+  claim before read_head(_) { io.Folder.lock(shared: false) returned _ }
+  claim before save_head(_, head) { last read_head returned none and head.describes([]) }
+
   folder = io.Folder.open_or_create(path)
   _lock = folder.lock()
   if read_head(folder) is none { save_head(folder, Head { log: :a, size: 0, checksum: 0 }) }
 }
 
 pub fn open(path: Path) -> Journal {
+  // The head is read under the lock, which no other process shares.
+  claim before read_head(_) { io.Folder.lock(shared: false) returned _ }
+  claim if succeeds { last read_head returned some(head) and head == result.head }
+
   folder = io.Folder.open_to_edit(path) catch io.Error { reason: :missing, .. } { fail Missing {} }
   lock = folder.lock()
   head = read_head(folder) else fail Missing {}
@@ -44,6 +56,24 @@ pub fn open(path: Path) -> Journal {
 
 // Returns what the last rewrite saved, and all that has been appended since.
 pub fn Journal.contents(self) -> List<u8> {
+  claim never uses files except [files.read]
+  claim every log: List<u8> {
+    if io.holds(@folder.name_of(@head.log.file_name), log) {
+      if succeeds {
+        result == log.first_items(@head.size) and result.size == @head.size
+      }
+    }
+  }
+
+  claim if succeeds and @head.size > 0 { @head.describes(result) }
+  claim every log: List<u8> {
+    if io.holds(@folder.name_of(@head.log.file_name), log)
+        and io.Folder.open returned _
+        and @head.describes(log.first_items(@head.size)) {
+      never fails Damaged(_)
+    }
+  }
+
   if @head.size == 0 { return [] }
 
   log = @folder.open(@head.log.file_name) catch io.Error { reason: :missing, .. } { fail @damage() }
@@ -58,9 +88,35 @@ pub fn Journal.damage(self) -> Damaged { Damaged { file: @folder.name_of(@head.l
 
 // If this fails, drop the journal and open it again before another change.
 pub fn Journal.append(edit self, record: [u8]) {
+  // The record goes right after the bytes that count, and none of those is touched.
+  claim never uses files except [
+    io.Folder.open_to_write,
+    io.File.resize,
+    io.File.write_at,
+    io.File.sync,
+    save_head,
+  ]
+  claim before io.Folder.open_to_write(_, name, _, _, durable) {
+    name == (old @head).log.file_name and durable
+  }
+
+  claim before io.File.resize(_, size) { size == old @head.size and io.File.write_at never called }
+  claim before io.File.write_at(_, at, data) {
+    io.File.resize returned _ and at == old @head.size and data == record
+  }
+
+  // It's on the disk before the head counts it.
+  claim before io.File.sync(_) { io.File.write_at returned _ }
   claim before save_head(_, _) { io.File.sync returned _ }
   claim after io.File.sync(_) returned _ { io.File.write_at never called }
-  claim if succeeds { save_head returned _ }
+  claim before save_head(_, head) {
+    head.log == old @head.log and every earlier: List<u8> {
+      if (old @head).describes(earlier) { head.describes(earlier + record) }
+    }
+  }
+
+  claim if succeeds { save_head(head: @head) returned _ }
+  claim if fails io.Error(_) { save_head never called }
 
   log = @folder.open_to_write(@head.log.file_name)
 
@@ -82,8 +138,23 @@ pub fn Journal.append(edit self, record: [u8]) {
 
 // Replaces the contents. If this fails, drop the journal, as after `append`.
 pub fn Journal.rewrite(edit self, contents: [u8]) {
+  // The log that's in use isn't written, and the new one is on the disk before the head names it.
+  claim never uses files except [io.Folder.save, io.Folder.remove]
+  claim before io.Folder.save(_, name, _, _, _) { name != (old @head).log.file_name }
+  claim before save_head(_, head) {
+    head.describes(contents)
+      and last io.Folder.save(_, name, data, _, durable) returned _
+      and name == head.log.file_name
+      and data == contents
+      and durable
+  }
+
+  claim if succeeds { save_head(head: @head) returned _ }
+
   // The old log goes only when nothing can lead to it any more.
-  claim before io.Folder.remove(_, _, _) { save_head returned _ }
+  claim before io.Folder.remove(_, name, _) {
+    name == (old @head).log.file_name and save_head returned _
+  }
 
   previous = @head.log
   log: LogFile = if previous == :a { :b } else { :a }
@@ -96,8 +167,18 @@ pub fn Journal.rewrite(edit self, contents: [u8]) {
 }
 
 // The head's own checksum comes first in its file.
+spec fn Head.is_saved_as(self, saved: [u8]) -> Bool {
+  saved.size >= 4
+    and little_endian(saved[..4]) == crc.crc32c_of(0, saved[4..])
+    and bytes.spells(saved[4..], self)
+}
+
 fn save_head(folder: io.Folder, head: Head) {
-  claim if succeeds { io.Folder.save(durable: true) returned _ }
+  claim if succeeds {
+    any io.Folder.save(_, name, saved, _, durable) returned _ {
+      name == head_name and head.is_saved_as(saved) and durable
+    }
+  }
 
   body = bytes.encode(head)
   folder.save(head_name, concat([crc.crc32c(0, body).le_bytes(), body])) catch cause {
@@ -107,6 +188,16 @@ fn save_head(folder: io.Folder, head: Head) {
 
 // Returns none if the folder has no journal.
 fn read_head(folder: io.Folder) -> Head? {
+  claim before io.Folder.read(_, name, _) { name == head_name }
+  claim every io.Folder.read(_, _, _) returned saved {
+    every head: Head {
+      if head.is_saved_as(saved) { fails io.Error or (succeeds and result == head) }
+    }
+  }
+
+  claim if succeeds and result is not none { io.Folder.read returned _ }
+  claim if succeeds and result is not none { io.Folder.sync returned _ }
+
   damaged = Damaged { file: folder.name_of(head_name) }
   saved = folder.read(head_name) catch io.Error { reason: :missing, .. } {
     // The head is made first and never removed, so a log without one mustn't be started afresh.
