@@ -4,9 +4,9 @@ import io
 import system
 import unicode
 import ./journal
-import ./queue { Attempts, State }
+import ./queue { Attempts, Change, Delivery, State }
 import ./report
-import ./store
+import ./store { Store }
 
 // Keeps a queue of returned parcels that wait for inspection, in the folder DIR.
 data Options { folder: cli.File, command: Command }
@@ -56,11 +56,59 @@ table Exit       | code: u8 {
 
 data NoneWaiting {}
 
+// The change that a command stands for, on this turn.
+spec fn Command.asks_for(self, change: Change, turn: Store) -> Bool {
+  match self {
+    :add(parcels, options) => change is :add(added, attempts)
+      and attempts == options.attempts
+      and added.size == parcels.size
+      and every position, parcel in parcels { added[position] == parcel }
+    :claim(inspector, options) => change is :deliver(parcel, holder, deadline)
+      and turn.queue.is_first_waiting(parcel, turn.now)
+      and holder == inspector
+      and deadline == turn.now + options.hold
+    :ack(parcel, delivery) => change == :acknowledge(parcel, delivery)
+    :resolve(parcel) => change == :resolve(parcel)
+    :init | :list(_) => false
+  }
+}
+
 // Returns what to print. By then the turn is over, so a slow reader holds nobody up.
 fn run(folder: Path, command: Command) -> Text {
   // A command is one change, and it only succeeds once that's saved.
-  claim store.Store.commit.calls.size <= 1
-  claim if succeeds and command is not :init | :list(_) { store.Store.commit returned _ }
+  claim Store.commit.calls.size <= 1
+  claim if succeeds and command is not :init | :list(_) { Store.commit returned _ }
+
+  // It's the change that was asked for, in the folder that was named, all on one turn.
+  claim store.open.calls.size <= 1
+  claim before store.open(path) { path == folder }
+  claim before Store.commit(turn, change) { command.asks_for(change, turn) }
+
+  // A claim prints the delivery that was saved. It goes without only if no parcel is waiting.
+  claim if succeeds and command is :claim(inspector, options) {
+    any Store.commit(turn, change) returned committed {
+      change is :deliver(parcel, _, _)
+        and committed.items.get(parcel) is some(item)
+        and item.latest_delivery == Delivery {
+          number: turn.queue.next_delivery,
+          inspector,
+          deadline: turn.now + options.hold,
+        }
+        and result == report.line(parcel, item, turn.now)
+    }
+  }
+
+  claim if fails NoneWaiting(_) {
+    any store.open(_) returned turn {
+      every _, item in turn.queue.items { item.state(turn.now) != :waiting }
+    }
+  }
+
+  // Only the rules refuse a change, and they never refuse `add` or `claim`.
+  claim if fails queue.Refusal(_) {
+    command is :ack(_, _) | :resolve(_)
+      and any Store.commit(turn, change) failed _ { not turn.queue.allows(change, turn.now) }
+  }
 
   match command {
     :init => {
@@ -108,7 +156,32 @@ fn stop(exit: Exit, message: Str) -> u8 {
   io.report(exit.code, "returnq: {system.unquoted_line(message)}")
 }
 
+// No command reaches the files in any other way.
+claim never uses files except [store.create, store.open, Store.commit]
+
 fn main() -> u8 {
+  claim run.calls.size <= 1
+  claim before run(folder, command) {
+    any cli.read<Options>(_, _, _, _, _) returned options {
+      folder == options.folder.path() and command == options.command
+    }
+  }
+
+  // Nothing is printed before it's saved, and 0 means that all of it was printed.
+  claim before io.with_stdout(_) { run returned _ }
+  claim if result == 0 and run called {
+    any run(_, _) returned output { io.printed() == output.bytes }
+  }
+
+  // A command that has got as far as saving the head never says that it changed nothing.
+  claim before stop(exit, message) {
+    if journal.save_head called {
+      (exit == :output_lost and run returned _)
+        or (exit == :storage_failed
+          and message.starts_with("the change may or may not have been saved"))
+    }
+  }
+
   options = cli.read<Options>("returnq") catch e { return cli.report(e) }
   output = run(options.folder.path(), options.command) catch e {
     return match e {

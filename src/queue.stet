@@ -73,14 +73,17 @@ pub table Refusal     | reason: Str {
   not_set_aside       | "isn't set aside"
 }
 
+// The parcel is waiting, and none that's waiting is ahead of it.
+pub spec fn Queue.is_first_waiting(self, parcel: Text, now: Moment) -> Bool {
+  @items.get(parcel) is some(first) and first.state(now) == :waiting and every _, item in @items {
+    if item.state(now) == :waiting { first.place <= item.place }
+  }
+}
+
 // The parcel that a claim should get.
 pub fn Queue.first_waiting(self, now: Moment) -> Text? {
   claim (result is none) == every _, item in @items { item.state(now) != :waiting }
-  claim if result is some(parcel) {
-    @items.get(parcel) is some(first) and first.state(now) == :waiting and every _, item in @items {
-      if item.state(now) == :waiting { first.place <= item.place }
-    }
-  }
+  claim if result is some(parcel) { @is_first_waiting(parcel, now) }
 
   // Nobody ties with it, so the answer doesn't depend on how the map is ordered.
   claim if @has_distinct_places() and result is some(parcel) {

@@ -63,6 +63,9 @@ pub fn Store.commit(take self, change: Change) -> Queue {
     (old @queue).allows(change, old @now) and (old @queue).becomes(change, result)
   }
 
+  claim (fails queue.Refusal(_)) == not (old @queue).allows(change, old @now)
+  claim if fails queue.Refusal(_) or fails io.Error(_) { journal.save_head never called }
+
   // Whatever it leaves in the journal restores the queue that it returns.
   claim every Journal.append(_, record) returned _ {
     succeeds and every contents: List<u8> {
