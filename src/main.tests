@@ -1,3 +1,4 @@
+import codec
 import server/scenarios {
   CommandResult, check_all_or_nothing, check_concurrent, main_host, move_clock, power_loss,
   read_file, read_file_bytes, remove_file, run_command, set_disk_fault, start_command, write_file,
@@ -142,6 +143,34 @@ test "a damaged queue is reported and left as it is" with scenarios {
     write_file("q/log.a", "x")
     expect run_command("q {each("list", "add b")}") == failure(4, "q/log.a is damaged or missing")
     expect read_file("q/log.a") == "x"
+  })
+}
+
+// Files that the first release reads and writes: a snapshot, and then each kind of change, with an
+// acknowledgment that came after its deadline.
+const saved_head = "86cce93e83006e87abfcfac0e9ca1b761fc04c18eb"
+
+const saved_log: List<Text> = [
+  "c12ea183f609391cadc56645617369646584731b614d5c692afa0183894b766b0e711ec15915b06064060243616e6e",
+  "01024468656c6484731b614d5c692afa0183894b766b0e711eb8e133b8cbab070343626f620303446c61746584731b",
+  "614d5c692afa00e003040504c22073c3ba27446c617465436361741eacde15b06064061eabde15b0606406c22073c2",
+  "e503446c617465041e50e415b0606406c22073c190b24561736964651ed7ea15b0606406c22073c24d296245636166",
+  "c3a9436e6577021eacf015b0606406c22073c3ba2745636166c3a94364616e1ee17634b8cbab071ee1f615b0606406",
+]
+
+// Replay asks the rules again, so a stricter rule could make a sound queue look damaged. And
+// `stet accept` doesn't know of the files' names or checksums.
+test "a queue that's already on someone's disk can still be used" with scenarios {
+  scenarios.run(main, autostart: false, () => {
+    write_file("q/head", codec.from_hex(saved_head) else panic("it's hex"))
+    write_file("q/log.b", codec.from_hex(saved_log.join("")) else panic("it's hex"))
+    expect output_of("list").lines() == [
+      "held\theld\t1/3\t3\tbob\t2038-06-03T22:18:14.093240Z",
+      "café\theld\t1/2\t5\tdan\t2038-06-03T22:18:14.131425Z",
+      "new\twaiting\t0/2\t-\t-\t-",
+    ]
+
+    expect without_deadline(output_of("claim ann")) == "new\theld\t1/2\t6\tann"
   })
 }
 
