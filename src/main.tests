@@ -37,6 +37,15 @@ test "a claim's deadline is its time plus the hold" with scenarios {
   })
 }
 
+test "a hold that outlasts the calendar doesn't wrap around" with scenarios {
+  with_queue(() => {
+    _ = output_of("add a")
+    line = output_of("claim ann --hold 300000000h")
+    expect without_deadline(line) == "a\theld\t1/3\t1\tann" and output_of("list") == line
+    expect run_command("q claim bob") == failure(3, "no parcel is waiting")
+  })
+}
+
 // Runs a command that has to wait for its turn until an hour has passed.
 fn run_after_waiting(command: Str) -> CommandResult {
   process = main_host().run_function(() => {
@@ -115,6 +124,14 @@ test "a mistyped folder doesn't become a second queue" with scenarios {
   })
 }
 
+test "labels are compared exactly" with scenarios {
+  with_queue(() => {
+    labels = ["rma 1", "RMA 1", "RMA  1", "caf\u{e9}", "cafe\u{301}"]
+    for label in labels { expect output_of("add '{label}'") == "{label}\tadded\n" }
+    expect output_of("list") == labels.map(label => "{label}\twaiting\t0/3\t-\t-\t-\n").join("")
+  })
+}
+
 test "a bad command line changes nothing" with scenarios {
   with_queue(() => {
     for arguments in [
@@ -122,13 +139,19 @@ test "a bad command line changes nothing" with scenarios {
       "add",
       "add a ''",
       "add a 'b '",
+      "add ' b'",
+      "add 'b\u{a0}'",
       "add 'a\tb'",
+      "add 'a\u{1b}b'",
       "add a --attempts 0",
       "claim",
       "claim 'a\nb'",
       "claim ann --hold 0s",
       "ack a",
       "ack a x",
+      "ack 'a\nb' 1",
+      "resolve 'a\nb'",
+      "list --only lost",
     ] {
       expect run_command("q {arguments}").exit_code == 2
     }
