@@ -35,6 +35,7 @@ pub type Journal { folder: io.Folder, lock: io.Lock, head: Head }
 
 // Makes an empty journal, unless there's one already.
 pub fn create(path: Path) {
+  claim never uses files except [io.Folder.open_or_create, io.Folder.lock, read_head, save_head]
   claim before read_head(_) { io.Folder.lock(shared: false) returned _ }
   claim before save_head(_, head) { last read_head returned none and head.describes([]) }
 
@@ -44,6 +45,8 @@ pub fn create(path: Path) {
 }
 
 pub fn open(path: Path) -> Journal {
+  claim never uses files except [io.Folder.open_to_edit, io.Folder.lock, read_head]
+
   // The head is read under the lock, which no other process shares.
   claim before read_head(_) { io.Folder.lock(shared: false) returned _ }
   claim if succeeds { last read_head returned some(head) and head == result.head }
@@ -174,6 +177,8 @@ spec fn Head.is_saved_as(self, saved: [u8]) -> Bool {
 }
 
 fn save_head(folder: io.Folder, head: Head) {
+  claim never uses files except [io.Folder.save]
+  claim io.Folder.save.calls.size <= 1
   claim if succeeds {
     any io.Folder.save(_, name, saved, _, durable) returned _ {
       name == head_name and head.is_saved_as(saved) and durable
@@ -188,6 +193,7 @@ fn save_head(folder: io.Folder, head: Head) {
 
 // Returns none if the folder has no journal.
 fn read_head(folder: io.Folder) -> Head? {
+  claim never uses files except [files.read, io.Folder.sync]
   claim before io.Folder.read(_, name, _) { name == head_name }
   claim every io.Folder.read(_, _, _) returned saved {
     every head: Head {

@@ -22,9 +22,15 @@ pub type Store {
   pub readonly now: Moment,
 }
 
-pub fn create(path: Path) { journal.create(path) }
+pub fn create(path: Path) {
+  claim never uses files except [journal.create]
+
+  journal.create(path)
+}
 
 pub fn open(path: Path) -> Store {
+  claim never uses files except [journal.open, Journal.contents]
+
   // The clock is read last, so that waiting for a turn doesn't shorten a delivery.
   claim before Clock.now() { replay returned _ }
   claim before replay(_) { journal.open(path) returned _ }
@@ -47,6 +53,8 @@ pub fn open(path: Path) -> Store {
 
 // Makes the change durable, ends the turn and returns the new queue.
 pub fn Store.commit(take self, change: Change) -> Queue {
+  claim never uses files except [Journal.append, Journal.rewrite]
+
   // Only a change that the rules accepted is saved, and success means that it was.
   claim before Journal.append(_, record) {
     record == bytes.encode(Record.change(change, old @now))
