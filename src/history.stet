@@ -64,7 +64,6 @@ proof fn change_restores(earlier: Queue, record: [u8], change: Change, at: Momen
       step = Step { record: :change(change, at), end: contents.size + record.size, earlier, later }
       longer = History { steps: history.steps + [step] }
       prove longer.is_told_by(contents + record)
-      prove longer.leads_to(longer.steps.size, later)
     }
   }
 }

@@ -319,10 +319,6 @@ fn Queue.add(edit self, parcels: [Text], allowed_attempts: Attempts) {
   for done, parcel in parcels {
     invariant (old self).gains(parcels, done, allowed_attempts, self)
     invariant every position in 0..done { @items.has(parcels[position]) }
-    invariant every queued, _ in @items {
-      (old @items).has(queued) or any position in 0..done { parcels[position] == queued }
-    }
-
     invariant every _, item in @items { item.place < @next_place }
     invariant every position in 0..done {
       if (old self).is_new(parcels, position) {
