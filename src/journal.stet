@@ -143,7 +143,10 @@ pub fn Journal.append(edit self, record: [u8]) {
 pub fn Journal.rewrite(edit self, contents: [u8]) {
   // The log that's in use isn't written, and the new one is on the disk before the head names it.
   claim never uses files except [io.Folder.save, io.Folder.remove]
-  claim before io.Folder.save(_, name, _, _, _) { name != (old @head).log.file_name }
+  claim before io.Folder.save(_, name, _, _, _) {
+    name != (old @head).log.file_name and save_head never returned _
+  }
+
   claim before save_head(_, head) {
     head.describes(contents)
       and last io.Folder.save(_, name, data, _, durable) returned _

@@ -167,10 +167,10 @@ fn main() -> u8 {
     }
   }
 
-  // Nothing is printed before it's saved, and 0 means that all of it was printed.
+  // Nothing is printed before it's saved. Apart from --help, 0 means that all of it was printed.
   claim before io.with_stdout(_) { run returned _ }
-  claim if result == 0 and run called {
-    any run(_, _) returned output { io.printed() == output.bytes }
+  claim if result == 0 {
+    cli.read failed _ or any run(_, _) returned output { io.printed() == output.bytes }
   }
 
   // A command that has got as far as saving the head never says that it changed nothing.
