@@ -4,7 +4,8 @@
 - **Does an acknowledgment count after its deadline, if the parcel hasn't gone out again?** The spec
   only refuses one that comes after a newer delivery. It's accepted, since the parcel was inspected
   and nobody else has it. But when the last attempt's deadline has passed, the parcel is the
-  supervisor's, and the acknowledgment is refused.
+  supervisor's, and the acknowledgment is refused. If the answer changes, replay still has to accept
+  the late acknowledgments that are already in people's logs.
 - **What does a supervisor do with a parcel that's set aside?** The spec doesn't say. It stays in
   the queue until `resolve` takes it out, and after that it can be added afresh.
 
@@ -31,4 +32,5 @@
 - An acknowledgment that's repeated is refused, since the parcel isn't in the queue any more.
 - Deadlines follow the machine's clock. If it's set back, a parcel whose deadline had passed is held
   by its latest inspector again, even one that was set aside. No earlier delivery comes back.
+- A hold that would outlast the calendar ends at its last moment, in the year 20237.
 - If compacting fails, the command warns and still succeeds, since its change is saved.

@@ -43,26 +43,50 @@ Each command locks the folder and reads the whole queue. With a million parcels,
 0.2 s and 130 to 250 MB.
 
 ## What's proved
-For every queue, change and time (src/queue.stet):
+**The rules,** for every queue, change and time (src/queue.stet):
 - Until a delivery's deadline, nothing but its own acknowledgment changes or removes the parcel. So
   it can't go to a second inspector.
 - Once a parcel has gone out again, no earlier delivery can ever acknowledge it, and a refusal
   changes nothing.
-- Each delivery uses one attempt, and a parcel never uses more than it's allowed.
+- Each delivery uses one attempt and the next number, and a parcel never uses more attempts than
+  it's allowed.
 - A parcel leaves only if its latest delivery is acknowledged before it's set aside, or if it's
-  resolved after. Both of those always work.
-- The search for a parcel finds a waiting one with the lowest place, if there is any. A parcel keeps
-  its place, and new ones go behind those that were there.
+  resolved after. The rules always accept both of those.
+- New parcels go behind those that were there, in the order that they were named. Nobody jumps the
+  line, and no change makes two parcels share a place.
 
-For saving: `add`, `claim`, `ack` and `resolve` each commit at most one change, which these rules
-accepted, and succeed only after the head is saved. An append syncs the log before it saves the head.
-A record decodes as what was encoded.
+**The commands** `add`, `claim`, `ack` and `resolve` (src/main.stet):
+- Each commits the change that its parsed command line asks for, and no other. It's judged at a time
+  that's read after the wait for the lock, and nothing goes to standard output until it's saved.
+- `claim` takes the first waiting parcel, for that inspector, until that time plus the hold, and
+  prints the line for that same delivery. It only goes without if no parcel is waiting, or if the
+  storage fails. How a line is written is only tested.
+- One that fails after it has begun to save the head says that the change may or may not have been
+  saved, or else that it was and the output was lost.
+
+**Saving** (src/store.stet and src/journal.stet):
+- Replay gives back the queue that was committed, with its deadlines, attempts and places. That
+  holds for an empty log, and each change and each snapshot keeps it so.
+- An append leaves alone the bytes that count, and syncs its record before the head counts it.
+- A compaction never writes the log that's in use. It makes the new log durable before the head
+  names it, and removes the old one only after that.
+- The head is saved durably, and reads back as it was saved. A log's bytes are only used if they
+  match its size and checksum. `init` saves a head only where there's none.
+
+**Where the proofs stop.** Each is about one command. They don't say that the next command finds on
+the disk what this one wrote, or what a crash leaves there, or that the lock keeps others out. They
+assume that the standard library keeps its claims, and that memory doesn't run out.
+
+## What's checked as it runs
+The checksums, that the rules accept each change in the log, and that a snapshot's attempts, places
+and delivery numbers are in range. A failure of any is reported as damage. That a snapshot's places
+are distinct isn't checked: it follows from how the snapshot was made.
 
 ## What's only tested
 - That this survives crashes. The real program runs on a simulated machine, with a kill, a power cut
   or a failing disk at each file operation, compaction included. A script also kills real processes.
 - That commands take turns, so the rules above hold for inspectors who act at the same moment.
-- That replaying and compacting give back the same queue, and that damage is noticed.
-- That each command asks for the right change at the right time, keeps the order within one `add`,
-  and prints the right lines. The commands are compared with a plain model, on a simulated clock
-  that the tests move both ways.
+- That damage is noticed, that the files stay small, and that files already saved can still be read.
+- Reading the command line, the wording of the output, all of `list`, and which exit code each
+  failure gives. The commands' output and exit codes are compared with a plain model's, with
+  deadlines to the minute, on a simulated clock that the tests move both ways.
