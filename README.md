@@ -87,6 +87,6 @@ are distinct isn't checked: it follows from how the snapshot was made.
   or a failing disk at each file operation, compaction included. A script also kills real processes.
 - That commands take turns, so the rules above hold for inspectors who act at the same moment.
 - That damage is noticed, that the files stay small, and that files already saved can still be read.
-- Reading the command line, the wording of the output, all of `list`, and which exit code each
-  failure gives. The commands' output and exit codes are compared with a plain model's, with
+- Reading the command line, what `add`, `ack` and `resolve` print, all of `list`, and which exit code
+  each failure gives. The commands' output and exit codes are compared with a plain model's, with
   deadlines to the minute, on a simulated clock that the tests move both ways.

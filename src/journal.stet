@@ -204,6 +204,7 @@ fn read_head(folder: io.Folder) -> Head? {
     }
   }
 
+  claim if succeeds and result is none { io.Folder.read failed io.Error { reason: :missing, .. } }
   claim if succeeds and result is not none { io.Folder.read returned _ }
   claim if succeeds and result is not none { io.Folder.sync returned _ }
 
