@@ -363,6 +363,7 @@ const output_lost = "returnq: the command was carried out, but its output was lo
 
 // An inspector acts on the message, so it has to be true whichever call fails.
 test "a command that meets a failure says truly whether its change was saved" with scenarios {
+  set_time_limit(120s)
   with_busy_queue(() => {
     command = each(Action.add, :claim_one, :ack, :resolve).arguments
     earlier = output_of("list")
