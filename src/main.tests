@@ -1,4 +1,5 @@
 import codec
+import file_details
 import server/scenarios {
   CommandResult, check_all_or_nothing, check_concurrent, main_host, move_clock, power_loss,
   read_file, read_file_bytes, remove_file, run_command, set_disk_fault, start_command, write_file,
@@ -450,5 +451,18 @@ test "a compaction that fails is only a warning" with scenarios {
 
     remove_file("q/log.b/in-the-way")
     _ = main_host().edit_disk((edit disk) => disk.folders.swap_remove("q/log.b"))
+  })
+}
+
+test "a queue that a group shares is still the group's after a compaction" with scenarios {
+  with_long_log(() => {
+    main_host().run_function(() => {
+      file_details.chmod("q/log.a", 0o660)
+      file_details.chown("q/log.a", none, 100)
+    })
+
+    _ = output_of("ack b 2")
+    expect main_host().run_function(() => file_details.metadata("q/log.b", false)) is some(log)
+      and (log.mode, log.group) == (0o660, 100)
   })
 }
