@@ -1,3 +1,4 @@
+import file_details
 import system { FakeDisk }
 
 with Fs, Disk, FileInfo, FileControl = FakeDisk.new()
@@ -113,4 +114,65 @@ test "a power cut during a rewrite leaves the old contents or the new" {
 
   rewrite("again,")
   expect contents() == "again,"
+}
+
+table Access | mode: Int | group: Int {
+  private    | 0o600     | 0
+  team       | 0o660     | 100
+  everyone   | 0o666     | 200
+}
+
+type Writing = append | rewrite
+type FileChanges = Int where 0 <= it <= 30
+type Mishap = disk_error(FileChanges) | power_cut(FileChanges)
+type Step = grant(Access) | write(Writing, Mishap?)
+
+fn grant(access: Access) {
+  for name in io.list_names("q") {
+    file_details.chmod("q/{name}", access.mode)
+    file_details.chown("q/{name}", none, access.group)
+  }
+
+  io.sync_tree("q")
+}
+
+fn write_despite(writing: Writing, mishap: Mishap?) {
+  if mishap is some(:disk_error(changes)) { Fs.failing_changes = [changes] }
+  if mishap is some(:power_cut(changes)) { Disk.power_loss_after = changes }
+  (if writing == :append { append("secret,") } else { rewrite("secret,") }) catch _ {
+    expect mishap is not none
+  }
+
+  Fs.failing_changes = []
+  if mishap is some(:power_cut(changes)) { Disk.restart(changes) }
+}
+
+// The files in use give exactly this access, and no leftover shows anything to an outsider.
+fn expect_access(access: Access) {
+  head = open("q").head
+  for name in io.list_names("q") {
+    file = file_details.metadata("q/{name}", false) else panic("it was listed")
+    if name == head_name or (name == head.log.file_name and head.size > 0) {
+      expect (file.mode, file.group) == (access.mode, access.group)
+    } else if file.size > 0 {
+      expect (file.mode, file.group) == (access.mode, access.group) or file.mode == 0o600
+    }
+  }
+}
+
+test "only the owner changes who may use the files" (first: Access, steps: List<Step>) {
+  create("q")
+  grant(first)
+  var granted = first
+  for step in steps {
+    match step {
+      :grant(access) => {
+        grant(access)
+        granted = access
+      }
+      :write(writing, mishap) => write_despite(writing, mishap)
+    }
+
+    expect_access(granted)
+  }
 }
