@@ -34,3 +34,6 @@
   by its latest inspector again, even one that was set aside. No earlier delivery comes back.
 - A hold that would outlast the calendar ends at its last moment, in the year 20237.
 - If compacting fails, the command warns and still succeeds, since its change is saved.
+- The files keep the mode, group and ACL that their owner gives them. A new log takes those of the
+  log that it replaces, and the first takes the head's. If they can't be set, there's a warning, and
+  the file is never more open than it should be.

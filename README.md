@@ -39,6 +39,9 @@ head is replaced by a rename. Bytes past the head's size are half-written, and a
 wrong before that is damage, which every command that reads the queue reports, and none repairs.
 When most of the log is history, a snapshot in the other log replaces it.
 
+To share a queue between accounts, let their group write the folder and its files, as with
+`chgrp -R inspectors returns && chmod -R g+w returns`. Later logs keep that.
+
 Each command locks the folder and reads the whole queue. With a million parcels, that takes about
 0.2 s and 130 to 250 MB.
 
@@ -86,7 +89,8 @@ are distinct isn't checked: it follows from how the snapshot was made.
 - That this survives crashes. The real program runs on a simulated machine, with a kill, a power cut
   or a failing disk at each file operation, compaction included. A script also kills real processes.
 - That commands take turns, so the rules above hold for inspectors who act at the same moment.
-- That damage is noticed, that the files stay small, and that files already saved can still be read.
+- That damage is noticed, that the files stay small and keep their mode and group, and that files
+  already saved can still be read.
 - Reading the command line, what `add`, `ack` and `resolve` print, all of `list`, and which exit code
   each failure gives. The commands' output and exit codes are compared with a plain model's, with
   deadlines to the minute, on a simulated clock that the tests move both ways.

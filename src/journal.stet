@@ -93,6 +93,7 @@ pub fn Journal.damage(self) -> Damaged { Damaged { file: @folder.name_of(@head.l
 pub fn Journal.append(edit self, record: [u8]) {
   // The record goes right after the bytes that count, and none of those is touched.
   claim never uses files except [
+    Journal.make_empty,
     io.Folder.open_to_write,
     io.File.resize,
     io.File.write_at,
@@ -103,6 +104,7 @@ pub fn Journal.append(edit self, record: [u8]) {
     name == (old @head).log.file_name and durable
   }
 
+  claim before Journal.make_empty(_, _) { io.Folder.open_to_write never called }
   claim before io.File.resize(_, size) { size == old @head.size and io.File.write_at never called }
   claim before io.File.write_at(_, at, data) {
     io.File.resize returned _ and at == old @head.size and data == record
@@ -121,6 +123,7 @@ pub fn Journal.append(edit self, record: [u8]) {
   claim if succeeds { save_head(head: @head) returned _ }
   claim if fails io.Error(_) { save_head never called }
 
+  if @head.size == 0 { @make_empty(@head.log) }
   log = @folder.open_to_write(@head.log.file_name)
 
   // Writing over what's left isn't enough. After a failed sync, a block that was new may never
@@ -142,7 +145,7 @@ pub fn Journal.append(edit self, record: [u8]) {
 // Replaces the contents. If this fails, drop the journal, as after `append`.
 pub fn Journal.rewrite(edit self, contents: [u8]) {
   // The log that's in use isn't written, and the new one is on the disk before the head names it.
-  claim never uses files except [io.Folder.save, io.Folder.remove]
+  claim never uses files except [Journal.make_empty, io.Folder.save, io.Folder.remove]
   claim before io.Folder.save(_, name, _, _, _) {
     name != (old @head).log.file_name and save_head never returned _
   }
@@ -157,19 +160,38 @@ pub fn Journal.rewrite(edit self, contents: [u8]) {
 
   claim if succeeds { save_head(head: @head) returned _ }
 
-  // The old log goes only when nothing can lead to it any more.
+  // The old log goes only when nothing can lead to it any more, and the new one stays once it's
+  // saved.
   claim before io.Folder.remove(_, name, _) {
-    name == (old @head).log.file_name and save_head returned _
+    if name == (old @head).log.file_name {
+      save_head returned _
+    } else {
+      name != head_name and io.Folder.save never called
+    }
   }
 
   previous = @head.log
   log: LogFile = if previous == :a { :b } else { :a }
+  @make_empty(log)
   @folder.save(log.file_name, contents)
 
   head = Head { log, size: contents.size, checksum: crc.crc32c(0, contents) }
   save_head(@folder, head)
   @head = head
   @folder.remove(previous.file_name)
+}
+
+// Starts a log afresh, for the same people as the log that's in use, or as the head if there's none
+// yet. Otherwise it would get the umask and group of whoever happened to run this command.
+fn Journal.make_empty(self, log: LogFile) {
+  proved require log != @head.log or @head.size == 0  // None of its bytes count.
+  claim never uses files except [io.Folder.remove, io.Folder.create_new]
+  claim before io.Folder.remove(_, name, _) { name == log.file_name }
+  claim before io.Folder.create_new(_, name, _, _, _) { name == log.file_name }
+
+  predecessor = if @head.size == 0 { head_name } else { @head.log.file_name }
+  @folder.remove(log.file_name, durable: false)
+  _ = @folder.create_new(log.file_name, replacing: predecessor)
 }
 
 // The head's own checksum comes first in its file.

@@ -136,15 +136,31 @@ fn grant(access: Access) {
   io.sync_tree("q")
 }
 
-fn write_despite(writing: Writing, mishap: Mishap?) {
+// Returns true if the disk reported an error and the writing succeeded all the same.
+fn write_despite(writing: Writing, mishap: Mishap?) -> Bool {
   if mishap is some(:disk_error(changes)) { Fs.failing_changes = [changes] }
   if mishap is some(:power_cut(changes)) { Disk.power_loss_after = changes }
-  (if writing == :append { append("secret,") } else { rewrite("secret,") }) catch _ {
-    expect mishap is not none
+  is_confirmed = {
+    if writing == :append { append("secret,") } else { rewrite("secret,") }
+    true
+  } catch _ {
+    false
   }
 
+  expect is_confirmed or mishap is not none
+  had_error = mishap is some(:disk_error(_)) and Fs.failing_changes.is_empty()
   Fs.failing_changes = []
   if mishap is some(:power_cut(changes)) { Disk.restart(changes) }
+  had_error and is_confirmed
+}
+
+// If chmod or chown fails, std warns and goes on with a file that nobody has more access to.
+fn expect_no_more_than(access: Access) {
+  for name in io.list_names("q") {
+    file = file_details.metadata("q/{name}", false) else panic("it was listed")
+    expect file.mode == 0o600
+      or (file.mode == access.mode and (file.group == access.group or access == :everyone))
+  }
 }
 
 // The files in use give exactly this access, and no leftover shows anything to an outsider.
@@ -170,7 +186,13 @@ test "only the owner changes who may use the files" (first: Access, steps: List<
         grant(access)
         granted = access
       }
-      :write(writing, mishap) => write_despite(writing, mishap)
+      :write(writing, mishap) => {
+        is_error_passed_over = write_despite(writing, mishap)
+        if is_error_passed_over {
+          expect_no_more_than(granted)
+          grant(granted)
+        }
+      }
     }
 
     expect_access(granted)
