@@ -317,6 +317,18 @@ test "two commands at once act as if one ran after the other" with scenarios {
   })
 }
 
+// An `init` that found no queue mustn't put an empty one over what another has made since.
+test "inspectors who all make the queue at once keep what they add" with scenarios {
+  scenarios.run(main, autostart: false, () => {
+    _ = simulate(only: [], () => {
+      tasks.map_index(2, i => output_of("init") + output_of("add parcel{i}"))
+    })
+
+    expect output_of("list").lines().map(line => line.cut('\t').0).sorted()
+      == ["parcel0", "parcel1"]
+  })
+}
+
 test "a late acknowledgment and a new claim can't both succeed" with scenarios {
   with_queue(() => {
     _ = output_of("add a")
