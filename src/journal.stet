@@ -228,7 +228,7 @@ fn read_head(folder: io.Folder) -> Head? {
 
   claim if succeeds and result is none { io.Folder.read failed io.Error { reason: :missing, .. } }
   claim if succeeds and result is not none { io.Folder.read returned _ }
-  claim if succeeds and result is not none { io.Folder.sync returned _ }
+  claim if succeeds and result is not none { io.Folder.sync(path: "") returned _ }
 
   damaged = Damaged { file: folder.name_of(head_name) }
   saved = folder.read(head_name) catch io.Error { reason: :missing, .. } {

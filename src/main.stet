@@ -161,6 +161,7 @@ claim never uses files except [store.create, store.open, Store.commit]
 
 fn main() -> u8 {
   claim run.calls.size <= 1
+  claim cli.read failed _ or run called
   claim before run(folder, command) {
     any cli.read<Options>(_, _, _, _, _) returned options {
       folder == options.folder.path() and command == options.command
@@ -169,6 +170,8 @@ fn main() -> u8 {
 
   // Nothing is printed before it's saved. Apart from --help, 0 means that all of it was printed.
   claim before io.with_stdout(_) { run returned _ }
+  claim never uses Stdout except [io.with_stdout, cli.read, cli.report]
+  claim before cli.report(_) { cli.read failed _ }
   claim if result == 0 {
     cli.read failed _ or any run(_, _) returned output { io.printed() == output.bytes }
   }
