@@ -8,6 +8,24 @@
   the late acknowledgments that are already in people's logs.
 - **What does a supervisor do with a parcel that's set aside?** The spec doesn't say. It stays in
   the queue until `resolve` takes it out, and after that it can be added afresh.
+- **Should being set aside be final?** It follows the clock. If that's set back past the deadline,
+  `resolve` is refused, and an acknowledgment that was refused is accepted. The alternative is to
+  save that a parcel is set aside, but then a clock that jumps ahead sets parcels aside for good.
+- **Should a supervisor be able to end a hold?** After a mistyped `--hold`, or a claim while the
+  clock was years ahead, the parcel is hidden until then. The only way out is to `ack` it as if it
+  had been inspected, and add it again. The alternative is a command to release it, or a limit on
+  holds.
+- **Should a repeated `add` or `resolve` be recognized?** They name only the label. So an `add`
+  that's run again after a kill brings back a parcel that was inspected in between, and a late
+  `resolve` takes out a later return with the same label, if that's set aside too. The alternative
+  is a request id for `add`, and a delivery's number for `resolve`.
+- **Should labels that look the same be one parcel?** `RMA-1` with a byte-order mark, as on the
+  first line of a spreadsheet's export, or with a zero-width space, is another parcel than `RMA-1`.
+  The two can go to different inspectors. The alternative is for `add` to refuse such characters.
+- **Does restoring older files have to be noticed?** An older `head` over the same log passes for a
+  queue whose later changes were half-written. They're dropped with no warning, and their delivery
+  numbers are used again, as they are after restoring the whole folder. The alternative is to report
+  more than one record past the head as damage, which wouldn't notice a whole folder.
 
 ## Rules that must always hold
 1. No parcel is ever held by two inspectors at once.

@@ -27,10 +27,14 @@ attempt. A supervisor takes such a parcel out with `returnq DIR resolve PARCEL`.
 | 3 | No parcel is waiting |
 | 4 | The queue is missing or damaged, or the disk failed. The message says if the change may have been saved |
 | 5 | Done, but the output was lost |
+| 141 | Done, but the output's reader had gone, as after `head`. There's no message |
 
-After a kill, run `init`, `add`, `ack` or `resolve` again: `add` skips parcels that are still in the
-queue. A killed `claim` may have taken a parcel. `list` then shows it under the inspector's name, and
-its deadline passes as usual.
+After a kill, run `init`, `add`, `ack` or `resolve` again. `add` skips parcels that are still in the
+queue, and `ack` and `resolve` say that the parcel isn't in the queue if the first run got through.
+A killed `claim` may have taken a parcel. `list` then shows it under the inspector's name, and its
+deadline passes as usual.
+
+In a script, put `--` before the labels. Otherwise one such as `-h` is read as an option.
 
 ## The files
 `log.a` or `log.b` holds a snapshot and the changes since. `head` says which log is in use, how many
@@ -42,8 +46,8 @@ When most of the log is history, a snapshot in the other log replaces it.
 To share a queue between accounts, let their group write the folder and its files, as with
 `chgrp -R inspectors returns && chmod -R g+w returns`. Later logs keep that.
 
-Each command locks the folder and reads the whole queue. With a million parcels, that takes about
-0.2 s and 130 to 250 MB.
+Each command locks the folder and reads the whole queue. With a million parcels, that takes 0.1 to
+0.4 s and 130 to 310 MB. The most is for listing them when they've all gone out.
 
 ## What's proved
 **The rules,** for every queue, change and time (src/queue.stet):
