@@ -133,6 +133,15 @@ test "labels are compared exactly" with scenarios {
   })
 }
 
+test "a label with a byte-order mark is refused, and so is its whole add" with scenarios {
+  with_queue(() => {
+    outcome = run_command("q add RMA-2 \u{feff}RMA-1")
+    expect outcome.exit_code == 2 and outcome.stdout == ""
+    expect outcome.stderr.contains("RMA-1") and outcome.stderr.contains("U+FEFF")
+    expect output_of("list") == ""
+  })
+}
+
 test "a bad command line changes nothing" with scenarios {
   with_queue(() => {
     for arguments in [
