@@ -159,6 +159,15 @@ fn stop(exit: Exit, message: Str) -> u8 {
 // No command reaches the files in any other way.
 claim never uses files except [store.create, store.open, Store.commit]
 
+// No command brings in a label that passes for another through a character that can't be seen.
+claim before Store.commit(_, change) {
+  if change is :add(labels, _) {
+    every label in labels {
+      label.chars.all(c => not unicode.is_default_ignorable(c) and (c == ' ' or not c.is_space()))
+    }
+  }
+}
+
 fn main() -> u8 {
   claim run.calls.size <= 1
   claim cli.read failed _ or run called

@@ -142,6 +142,55 @@ test "a label with a byte-order mark is refused, and so is its whole add" with s
   })
 }
 
+// The first and last codes of each range of Default_Ignorable_Code_Point, and then of White_Space
+// apart from U+0020, as Unicode lists them.
+const hidden_ranges: List<(u32, u32)> = [
+  (0xad, 0xad),
+  (0x34f, 0x34f),
+  (0x61c, 0x61c),
+  (0x115f, 0x1160),
+  (0x17b4, 0x17b5),
+  (0x180b, 0x180f),
+  (0x200b, 0x200f),
+  (0x202a, 0x202e),
+  (0x2060, 0x206f),
+  (0x3164, 0x3164),
+  (0xfe00, 0xfe0f),
+  (0xfeff, 0xfeff),
+  (0xffa0, 0xffa0),
+  (0xfff0, 0xfff8),
+  (0x1bca0, 0x1bca3),
+  (0x1d173, 0x1d17a),
+  (0xe0000, 0xe0fff),
+
+  (0x9, 0xd),
+  (0x85, 0x85),
+  (0xa0, 0xa0),
+  (0x1680, 0x1680),
+  (0x2000, 0x200a),
+  (0x2028, 0x2029),
+  (0x202f, 0x202f),
+  (0x205f, 0x205f),
+  (0x3000, 0x3000),
+]
+
+test "add names an invisible character or an odd space, wherever it is" with scenarios {
+  with_queue(() => {
+    for (first, last) in hidden_ranges {
+      for code in [first, last] {
+        c = Char.of(code) else panic("it's a character")
+        for label in ["{c}RMA-1", "RMA{c}-1", "RMA-1{c}", "{c}"] {
+          outcome = run_command("q add good '{label}' fine")
+          expect outcome.exit_code == 2 and outcome.stdout == ""
+          expect outcome.stderr.contains("U+{Int(code).hex(4).upper_ascii()}")
+        }
+      }
+    }
+
+    expect output_of("list") == ""
+  })
+}
+
 test "a bad command line changes nothing" with scenarios {
   with_queue(() => {
     for arguments in [
