@@ -19,9 +19,6 @@
   that's run again after a kill brings back a parcel that was inspected in between, and a late
   `resolve` takes out a later return with the same label, if that's set aside too. The alternative
   is a request id for `add`, and a delivery's number for `resolve`.
-- **Should labels that look the same be one parcel?** `RMA-1` with a byte-order mark, as on the
-  first line of a spreadsheet's export, or with a zero-width space, is another parcel than `RMA-1`.
-  The two can go to different inspectors. The alternative is for `add` to refuse such characters.
 - **Does restoring older files have to be noticed?** An older `head` over the same log passes for a
   queue whose later changes were half-written. They're dropped with no warning, and their delivery
   numbers are used again, as they are after restoring the whole folder. The alternative is to report
@@ -36,6 +33,10 @@
 6. Whatever a command confirmed is still there after a kill or a power cut, with its deadlines and
    attempt counts.
 7. A command that's interrupted has either happened completely or left no trace.
+8. No label newly enters a queue with a character that Unicode marks as default ignorable, or with
+   any space but U+0020.
+9. Every queue that's already saved still opens as it was, and each of its parcels can still be taken
+   out, whatever its label.
 
 ## Other rules
 - A parcel is known by its label, compared exactly. Adding one that's in the queue, in any state,
@@ -43,6 +44,9 @@
 - One `add` is one change: all of its parcels go in, or none.
 - A label or an inspector's name can't be empty, begin or end with a space, or hold a control
   character.
+- `add` also refuses a label that breaks rule 8, even one that's in the queue already. That's a wrong
+  command line, and the message gives the first such label and its first such character's code. The
+  other commands, and inspectors' names, don't have this rule.
 - Only `init` makes a queue, so a mistyped folder is an error. On an existing queue it does nothing.
 - Delivery numbers count up across the whole queue, and are never used twice.
 - Anyone who gives the parcel and its latest delivery's number can acknowledge it. Inspectors' names

@@ -36,6 +36,16 @@ deadline passes as usual.
 
 In a script, put `--` before the labels. Otherwise one such as `-h` is read as an option.
 
+## Labels
+`add` refuses a label that holds an invisible character (one that Unicode marks as default ignorable,
+such as the byte-order mark that begins a spreadsheet's export), or any space but the ordinary one.
+It exits with 2 and adds none of its parcels. The message gives the label and the character's code,
+as in `U+FEFF`. If such a label is in a queue already, the other commands take it, spelled exactly as
+`list` prints it.
+
+Labels are otherwise compared exactly. So other look-alikes, such as two spellings of é, are
+different parcels, and can go to different inspectors.
+
 ## The files
 `log.a` or `log.b` holds a snapshot and the changes since. `head` says which log is in use, how many
 of its bytes count, and their CRC-32C. A change is synced to the log, and then takes effect when the
@@ -68,6 +78,8 @@ Each command locks the folder and reads the whole queue. With a million parcels,
 - `claim` takes the first waiting parcel, for that inspector, until that time plus the hold, and
   prints the line for that same delivery. It only goes without if no parcel is waiting, or if the
   storage fails. How a line is written is only tested.
+- No label that's added holds an invisible character or an odd space. Which characters those are
+  comes from the standard library, and is tested against Unicode's lists.
 - One that fails after it has begun to save the head says that the change may or may not have been
   saved, or else that it was and the output was lost.
 

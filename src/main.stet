@@ -38,13 +38,32 @@ type Name = Text
   where is_name(it), "can't be empty, begin or end with a space, or hold a control character"
 
 type Hold = Duration where it > 0s, "has to be longer than 0s"
-type Parcels = List<Name> where it.size > 0
+type Parcels = List<NewLabel> where it.size > 0
+
+// Only `add` is this strict, since a saved queue may have other labels that have to be taken out.
+type NewLabel = Name where not it.chars.any(c => is_hidden(c))
 
 // A tab or a line break would forge output, and a stray space would make one parcel look like two.
 fn is_name(text: Str) -> Bool {
   not text.is_empty()
     and unicode.trim(text) == text
     and not text.chars.any(c => c.is_unsafe_to_print())
+}
+
+// With one of these, a label looks the same as another.
+fn is_hidden(c: Char) -> Bool {
+  unicode.is_default_ignorable(c) or (c.is_space() and c != ' ')
+}
+
+// If a new label was refused and has a hidden character, this says which label and which character.
+fn hidden_character_error(error: cli.Error) -> cli.Error? {
+  if error.reason != :invalid or error.command != "add" { return none }
+
+  arguments = Env.args()
+  label = "{arguments[try error.position]}"
+  hidden = try label.chars.first_where(c => is_hidden(c))
+  code = Int(hidden).hex(4).upper_ascii()
+  cli.invalid("returnq", "the label {label} holds U+{code}, an invisible character or odd space")
 }
 
 table Exit       | code: u8 {
@@ -132,7 +151,7 @@ fn run(folder: Path, command: Command) -> Text {
   }
 }
 
-fn add(folder: Path, parcels: [Name], attempts: Attempts) -> Text {
+fn add(folder: Path, parcels: [NewLabel], attempts: Attempts) -> Text {
   turn = store.open(folder)
   var output = "", seen = Set<Text>()
   for parcel in parcels {
@@ -194,7 +213,10 @@ fn main() -> u8 {
     }
   }
 
-  options = cli.read<Options>("returnq") catch e { return cli.report(e) }
+  options = cli.read<Options>("returnq") catch e {
+    return cli.report(hidden_character_error(e) else e)
+  }
+
   output = run(options.folder.path(), options.command) catch e {
     return match e {
       queue.Refusal(refusal) => stop(:refused, "refused: the parcel {refusal.reason}")

@@ -135,9 +135,11 @@ test "labels are compared exactly" with scenarios {
 
 test "a label with a byte-order mark is refused, and so is its whole add" with scenarios {
   with_queue(() => {
-    outcome = run_command("q add RMA-2 \u{feff}RMA-1")
-    expect outcome.exit_code == 2 and outcome.stdout == ""
-    expect outcome.stderr.contains("RMA-1") and outcome.stderr.contains("U+FEFF")
+    expect run_command("q add {each("", "--attempts 2 --")} RMA-2 \u{feff}RMA-1") == failure(
+      2,
+      "the label \"\u{feff}RMA-1\" holds U+FEFF, an invisible character or odd space (see --help)",
+    )
+
     expect output_of("list") == ""
   })
 }
@@ -191,6 +193,22 @@ test "add names an invisible character or an odd space, wherever it is" with sce
   })
 }
 
+test "a new label can hold every other character that a name can" {
+  for code in 0..=0x10ffff {
+    c = Char.of(u32(code)) else continue
+    is_listed = hidden_ranges.any(((first, last)) => first <= code <= last)
+    expect (NewLabel.of("a{c}b") is not none) == (is_name("a{c}b") and not is_listed)
+  }
+}
+
+test "an inspector's name may hold what a new label can't" with scenarios {
+  with_queue(() => {
+    name = "ann\u{200c}e\u{a0}b"
+    _ = output_of("add a")
+    expect without_deadline(output_of("claim '{name}'")) == "a\theld\t1/3\t1\t{name}"
+  })
+}
+
 test "a bad command line changes nothing" with scenarios {
   with_queue(() => {
     for arguments in [
@@ -228,6 +246,11 @@ test "a damaged queue is reported and left as it is" with scenarios {
   })
 }
 
+fn write_saved_queue(head: Str, log: [Text]) {
+  write_file("q/head", codec.from_hex(head) else panic("it's hex"))
+  write_file("q/log.b", codec.from_hex(log.join("")) else panic("it's hex"))
+}
+
 // Files that the first release reads and writes: a snapshot, and then each kind of change, with an
 // acknowledgment that came after its deadline.
 const saved_head = "86cce93e83006e87abfcfac0e9ca1b761fc04c18eb"
@@ -244,8 +267,7 @@ const saved_log: List<Text> = [
 // `stet accept` doesn't know of the files' names or checksums.
 test "a queue that's already on someone's disk can still be used" with scenarios {
   scenarios.run(main, autostart: false, () => {
-    write_file("q/head", codec.from_hex(saved_head) else panic("it's hex"))
-    write_file("q/log.b", codec.from_hex(saved_log.join("")) else panic("it's hex"))
+    write_saved_queue(saved_head, saved_log)
     expect output_of("list").lines() == [
       "held\theld\t1/3\t3\tbob\t2038-06-03T22:18:14.093240Z",
       "café\theld\t1/2\t5\tdan\t2038-06-03T22:18:14.131425Z",
@@ -253,6 +275,39 @@ test "a queue that's already on someone's disk can still be used" with scenarios
     ]
 
     expect without_deadline(output_of("claim ann")) == "new\theld\t1/2\t6\tann"
+  })
+}
+
+// Files from when `add` took invisible characters. The first two labels are in a snapshot, and the
+// others in a change.
+const lax_head = "ba9ca04083006e87abfcfac0e9ca1ba6983073186a"
+
+const lax_log: List<Text> = [
+  "c12ea183f609391cadc56448efbbbf524d412d3184731b614d5c692afa0183894b766b0e711f0000000000000008",
+  "0143616e6e020146524d41c2a03284731b614d5c692afa00e002020302c22073c24d296248524d412de2808b3345",
+  "524d412d31011eb5c4b32b616406",
+]
+
+test "saved labels with invisible characters can be taken out, but not added" with scenarios {
+  scenarios.run(main, autostart: false, () => {
+    write_saved_queue(lax_head, lax_log)
+    expect output_of("list")
+      == "\u{feff}RMA-1\theld\t1/2\t1\tann\t+020237-04-25T10:45:03.423488Z\n"
+        + "RMA\u{a0}2\twaiting\t0/2\t-\t-\t-\n"
+        + "RMA-\u{200b}3\twaiting\t0/1\t-\t-\t-\n"
+        + "RMA-1\twaiting\t0/1\t-\t-\t-\n"
+
+    expect run_command("q add \u{feff}RMA-1").exit_code == 2
+    expect output_of("ack \u{feff}RMA-1 1") == "\u{feff}RMA-1\tinspected\n"
+
+    expect without_deadline(output_of("claim bob")) == "RMA\u{a0}2\theld\t1/2\t2\tbob"
+    expect run_command("q ack 'RMA 2' 2") == failure(1, "refused: the parcel isn't in the queue")
+    expect output_of("ack 'RMA\u{a0}2' 2") == "RMA\u{a0}2\tinspected\n"
+
+    expect without_deadline(output_of("claim bob")) == "RMA-\u{200b}3\theld\t1/1\t3\tbob"
+    move_clock(1h)
+    expect output_of("resolve RMA-\u{200b}3") == "RMA-\u{200b}3\tresolved\n"
+    expect output_of("list") == "RMA-1\twaiting\t0/1\t-\t-\t-\n"
   })
 }
 
