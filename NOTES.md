@@ -1,31 +1,8 @@
 # Notes
 
-## Open questions
-- **Does an acknowledgment count after its deadline, if the parcel hasn't gone out again?** The spec
-  only refuses one that comes after a newer delivery. It's accepted, since the parcel was inspected
-  and nobody else has it. But when the last attempt's deadline has passed, the parcel is the
-  supervisor's, and the acknowledgment is refused. If the answer changes, replay still has to accept
-  the late acknowledgments that are already in people's logs.
-- **What does a supervisor do with a parcel that's set aside?** The spec doesn't say. It stays in
-  the queue until `resolve` takes it out, and after that it can be added afresh.
-- **Should being set aside be final?** It follows the clock. If that's set back past the deadline,
-  `resolve` is refused, and an acknowledgment that was refused is accepted. The alternative is to
-  save that a parcel is set aside, but then a clock that jumps ahead sets parcels aside for good.
-- **Should a supervisor be able to end a hold?** After a mistyped `--hold`, or a claim while the
-  clock was years ahead, the parcel is hidden until then. The only way out is to `ack` it as if it
-  had been inspected, and add it again. The alternative is a command to release it, or a limit on
-  holds.
-- **Should a repeated `add` or `resolve` be recognized?** They name only the label. So an `add`
-  that's run again after a kill brings back a parcel that was inspected in between, and a late
-  `resolve` takes out a later return with the same label, if that's set aside too. The alternative
-  is a request id for `add`, and a delivery's number for `resolve`.
-- **Does restoring older files have to be noticed?** An older `head` over the same log passes for a
-  queue whose later changes were half-written. They're dropped with no warning, and their delivery
-  numbers are used again, as they are after restoring the whole folder. The alternative is to report
-  more than one record past the head as damage, which wouldn't notice a whole folder.
-
 ## Rules that must always hold
-1. No parcel is ever held by two inspectors at once.
+1. No parcel is ever held by two inspectors at once. Only its own delivery's acknowledgment or release
+   touches a parcel that's held.
 2. If I acknowledge a parcel after it has gone out again, I'm refused, and the newer delivery stands.
 3. A parcel never goes out more often than it's allowed to. Then it's set aside for a supervisor.
 4. No parcel is lost: it stays in the queue until its inspector or a supervisor takes it out.
@@ -37,6 +14,8 @@
    any space but U+0020.
 9. Every queue that's already saved still opens as it was, and each of its parcels can still be taken
    out, whatever its label.
+10. A release ends only the delivery that it names. If the parcel has gone out again, I'm refused,
+    and the newer delivery stands.
 
 ## Other rules
 - A parcel is known by its label, compared exactly. Adding one that's in the queue, in any state,
@@ -48,12 +27,27 @@
   command line, and the message gives the first such label and its first such character's code. The
   other commands, and inspectors' names, don't have this rule.
 - Only `init` makes a queue, so a mistyped folder is an error. On an existing queue it does nothing.
-- Delivery numbers count up across the whole queue, and are never used twice.
-- Anyone who gives the parcel and its latest delivery's number can acknowledge it. Inspectors' names
-  are for the listing, and aren't checked.
+- Delivery numbers count up across the whole queue, and are never used twice, unless older files
+  are restored.
+- Restoring an older `head`, or the whole folder, isn't noticed. Later changes are dropped with no
+  warning, and their delivery numbers are used again.
+- Anyone who gives the parcel and its latest delivery's number can acknowledge or release it.
+  Inspectors' names are for the listing, and aren't checked.
+- A late acknowledgment counts while the parcel is waiting, and is refused once it's set aside.
 - An acknowledgment that's repeated is refused, since the parcel isn't in the queue any more.
-- Deadlines follow the machine's clock. If it's set back, a parcel whose deadline had passed is held
-  by its latest inspector again, even one that was set aside. No earlier delivery comes back.
+- A release makes its delivery's deadline this moment, and changes nothing else. From then on it's
+  like any deadline that has passed, so the attempt stays used.
+- A release is refused with an acknowledgment's reason if the parcel isn't in the queue, or that isn't
+  its latest delivery. Otherwise, if the deadline has passed, it's "the parcel isn't held", as for a
+  repeated release.
+- Deadlines follow the machine's clock, and so does being set aside. If it's set back, a parcel whose
+  deadline had passed is held by its latest inspector again, even one that was released or set aside.
+  No earlier delivery comes back.
+- A parcel that's set aside stays in the queue until a supervisor takes it out with `resolve`. After
+  that it can be added afresh.
+- `add` and `resolve` mean whichever parcel has that label now. So an `add` that's run again brings
+  back a parcel that was inspected in between, and a late `resolve` takes out a later return with the
+  same label, if that's set aside too.
 - A hold that would outlast the calendar ends at its last moment, in the year 20237.
 - If compacting fails, the command warns and still succeeds, since its change is saved.
 - The files keep the mode, group and ACL that their owner gives them. A new log takes those of the

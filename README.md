@@ -53,6 +53,10 @@ head is replaced by a rename. Bytes past the head's size are half-written, and a
 wrong before that is damage, which every command that reads the queue reports, and none repairs.
 When most of the log is history, a snapshot in the other log replaces it.
 
+**Restoring older files isn't noticed,** whether it's just `head` or the whole folder. It drops the
+later changes, and their delivery numbers are used again. So a number that was given out before the
+restore may come to name someone else's delivery.
+
 To share a queue between accounts, let their group write the folder and its files, as with
 `chgrp -R inspectors returns && chmod -R g+w returns`. Later logs keep that.
 
