@@ -9,6 +9,7 @@ called `returnq` below.
     returnq returns claim ann --hold 30m            # 15 minutes by default
     returnq returns list                            # or --only waiting, held or set-aside
     returnq returns ack RMA-1 1                     # the parcel, and its delivery's number
+    returnq returns release RMA-1 1                 # or end that hold, with no inspection
 
 `claim` and `list` print a line for each parcel, with tabs between the fields: the parcel, its state,
 its attempts used and allowed, and its latest delivery's number, inspector and deadline.
@@ -18,6 +19,10 @@ its attempts used and allowed, and its latest delivery's number, inspector and d
 
 At its deadline a parcel is waiting again, in its old place, or is set aside if that was its last
 attempt. A supervisor takes such a parcel out with `returnq DIR resolve PARCEL`.
+
+`release` ends a hold early, as after `--hold 30d` for `30m`, by making its deadline this moment. The
+attempt stays used, so releasing the last one sets the parcel aside. It's refused unless that
+delivery holds the parcel now.
 
 | Exit code | Meaning |
 |-|-|
@@ -29,8 +34,9 @@ attempt. A supervisor takes such a parcel out with `returnq DIR resolve PARCEL`.
 | 5 | Done, but the output was lost |
 | 141 | Done, but the output's reader had gone, as after `head`. There's no message |
 
-After a kill, run `init`, `add`, `ack` or `resolve` again. `add` skips parcels that are still in the
-queue, and `ack` and `resolve` say that the parcel isn't in the queue if the first run got through.
+After a kill, run `init`, `add`, `ack`, `release` or `resolve` again. `add` skips parcels that are
+still in the queue. If the first run got through, `ack` and `resolve` say that the parcel isn't in
+the queue, and `release` says that it isn't held, or has since gone out again or left.
 A killed `claim` may have taken a parcel. `list` then shows it under the inspector's name, and its
 deadline passes as usual.
 
@@ -51,7 +57,8 @@ different parcels, and can go to different inspectors.
 of its bytes count, and their CRC-32C. A change is synced to the log, and then takes effect when the
 head is replaced by a rename. Bytes past the head's size are half-written, and are ignored. Anything
 wrong before that is damage, which every command that reads the queue reports, and none repairs.
-When most of the log is history, a snapshot in the other log replaces it.
+When most of the log is history, a snapshot in the other log replaces it. A build from before
+`release` reports a log that holds one as damaged, so update every copy of the program together.
 
 **Restoring older files isn't noticed,** whether it's just `head` or the whole folder. It drops the
 later changes, and their delivery numbers are used again. So a number that was given out before the
@@ -65,10 +72,12 @@ Each command locks the folder and reads the whole queue. With a million parcels,
 
 ## What's proved
 **The rules,** for every queue, change and time (src/queue.stet):
-- Until a delivery's deadline, nothing but its own acknowledgment changes or removes the parcel. So
-  it can't go to a second inspector.
-- Once a parcel has gone out again, no earlier delivery can ever acknowledge it, and a refusal
-  changes nothing.
+- Until a delivery's deadline, nothing but its own acknowledgment or release changes or removes the
+  parcel. So it can't go to a second inspector.
+- A release is accepted exactly when its delivery holds the parcel. It makes that deadline this
+  moment, and changes nothing else.
+- Once a parcel has gone out again, no earlier delivery can ever acknowledge or release it, and a
+  refusal changes nothing.
 - Each delivery uses one attempt and the next number, and a parcel never uses more attempts than
   it's allowed.
 - A parcel leaves only if its latest delivery is acknowledged before it's set aside, or if it's
@@ -76,7 +85,7 @@ Each command locks the folder and reads the whole queue. With a million parcels,
 - New parcels go behind those that were there, in the order that they were named. Nobody jumps the
   line, and no change makes two parcels share a place.
 
-**The commands** `add`, `claim`, `ack` and `resolve` (src/main.stet):
+**The commands** `add`, `claim`, `ack`, `release` and `resolve` (src/main.stet):
 - Each commits the change that its parsed command line asks for, and no other. It's judged at a time
   that's read after the wait for the lock, and nothing goes to standard output until it's saved.
 - `claim` takes the first waiting parcel, for that inspector, until that time plus the hold, and
@@ -111,6 +120,6 @@ are distinct isn't checked: it follows from how the snapshot was made.
 - That commands take turns, so the rules above hold for inspectors who act at the same moment.
 - That damage is noticed, that the files stay small and keep their mode and group, and that files
   already saved can still be read.
-- Reading the command line, what `add`, `ack` and `resolve` print, all of `list`, and which exit code
-  each failure gives. The commands' output and exit codes are compared with a plain model's, with
-  deadlines to the minute, on a simulated clock that the tests move both ways.
+- Reading the command line, what `add`, `ack`, `release` and `resolve` print, all of `list`, and which
+  message and exit code each failure gives. The commands' output and exit codes are compared with a
+  plain model's, with deadlines to the minute, on a simulated clock that the tests move both ways.

@@ -28,7 +28,7 @@ spec fn History.is_told_by(self, contents: [u8]) -> Bool {
         :snapshot(saved) => saved == step.later
         :change(change, at) => @leads_to(count, step.earlier)
           and step.earlier.allows(change, at)
-          and step.earlier.becomes(change, step.later)
+          and step.earlier.becomes(change, at, step.later)
       }
   }
 }
@@ -52,7 +52,7 @@ proof fn snapshot_restores(contents: [u8], saved: Queue) {
 
 proof fn change_restores(earlier: Queue, record: [u8], change: Change, at: Moment, later: Queue) {
   require bytes.spells(record, Record.change(change, at))
-  require earlier.allows(change, at), earlier.becomes(change, later)
+  require earlier.allows(change, at), earlier.becomes(change, at, later)
   claim every contents: List<u8> {
     if restores(contents, earlier) { restores(contents + record, later) }
   } by {
@@ -111,13 +111,13 @@ proof fn change_is_repeated(
   }
 
   claim every later: Queue {
-    if earlier.becomes(change, later) { is_replayed(contents, count + 1, end, later) }
+    if earlier.becomes(change, at, later) { is_replayed(contents, count + 1, end, later) }
   } by {
     prove every history: History {
       if history.is_told_by(contents) { history.steps[count].later == later }
     } by {
       step = history.steps[count]
-      queue.outcome_is_unique(step.earlier, earlier, change, step.later, later)
+      queue.outcome_is_unique(step.earlier, earlier, change, at, step.later, later)
     }
   }
 }

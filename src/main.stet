@@ -16,6 +16,7 @@ type Command =
   | add(parcels: Parcels, AddOptions)     // put parcels at the end of the line
   | claim(inspector: Name, ClaimOptions)  // take the first parcel that's waiting
   | ack(parcel: Name, delivery: Int)      // say that a parcel has been inspected
+  | release(parcel: Name, delivery: Int)  // end a delivery's hold now, with no inspection
   | resolve(parcel: Name)                 // take out a parcel that's set aside
   | list(ListOptions)                     // show the parcels, from the front of the line
 
@@ -87,6 +88,7 @@ spec fn Command.asks_for(self, change: Change, turn: Store) -> Bool {
       and holder == inspector
       and deadline == turn.now + options.hold
     :ack(parcel, delivery) => change == :acknowledge(parcel, delivery)
+    :release(parcel, delivery) => change == :release(parcel, delivery)
     :resolve(parcel) => change == :resolve(parcel)
     :init | :list(_) => false
   }
@@ -125,7 +127,7 @@ fn run(folder: Path, command: Command) -> Text {
 
   // Only the rules refuse a change, and they never refuse `add` or `claim`.
   claim if fails queue.Refusal(_) {
-    command is :ack(_, _) | :resolve(_)
+    command is :ack(_, _) | :release(_, _) | :resolve(_)
       and any Store.commit(turn, change) failed _ { not turn.queue.allows(change, turn.now) }
   }
 
@@ -139,6 +141,10 @@ fn run(folder: Path, command: Command) -> Text {
     :ack(parcel, delivery) => {
       _ = store.open(folder).commit(:acknowledge(parcel, delivery))
       "{parcel}\tinspected\n"
+    }
+    :release(parcel, delivery) => {
+      _ = store.open(folder).commit(:release(parcel, delivery))
+      "{parcel}\treleased\n"
     }
     :resolve(parcel) => {
       _ = store.open(folder).commit(:resolve(parcel))

@@ -118,6 +118,23 @@ test "a parcel that uses up its attempts goes to a supervisor" with scenarios {
   })
 }
 
+test "a mistaken hold can be released, but not once the parcel has gone out again" with scenarios {
+  with_queue(() => {
+    forever = "+020237-04-25T10:45:03.423488Z"
+    expect output_of("add RMA-1 RMA-2 --attempts 2") == "RMA-1\tadded\nRMA-2\tadded\n"
+    expect output_of("claim ann --hold 9999999d") == "RMA-1\theld\t1/2\t1\tann\t{forever}\n"
+    expect output_of("release RMA-1 1") == "RMA-1\treleased\n"
+    power_loss()
+    expect run_command("q release RMA-1 1") == failure(1, "refused: the parcel isn't held")
+
+    newer = output_of("claim bob --hold 9999999d")
+    expect newer == "RMA-1\theld\t2/2\t2\tbob\t{forever}\n"
+    expect run_command("q release RMA-1 1")
+      == failure(1, "refused: the parcel has gone out again, or never had that delivery")
+    expect output_of("list") == "{newer}RMA-2\twaiting\t0/2\t-\t-\t-\n"
+  })
+}
+
 test "a mistyped folder doesn't become a second queue" with scenarios {
   with_queue(() => {
     expect run_command("qq add a") == failure(4, "there's no queue in qq: make one with init")
@@ -227,6 +244,9 @@ test "a bad command line changes nothing" with scenarios {
       "ack a",
       "ack a x",
       "ack 'a\nb' 1",
+      "release a",
+      "release a x",
+      "release 'a\nb' 1",
       "resolve 'a\nb'",
       "list --only lost",
     ] {
@@ -305,7 +325,7 @@ test "saved labels with invisible characters can be taken out, but not added" wi
     expect output_of("ack 'RMA\u{a0}2' 2") == "RMA\u{a0}2\tinspected\n"
 
     expect without_deadline(output_of("claim bob")) == "RMA-\u{200b}3\theld\t1/1\t3\tbob"
-    move_clock(1h)
+    expect output_of("release RMA-\u{200b}3 3") == "RMA-\u{200b}3\treleased\n"
     expect output_of("resolve RMA-\u{200b}3") == "RMA-\u{200b}3\tresolved\n"
     expect output_of("list") == "RMA-1\twaiting\t0/1\t-\t-\t-\n"
   })

@@ -64,6 +64,7 @@ pub type Change =
   | deliver(parcel: Text, inspector: Text, deadline: Moment)
   | acknowledge(parcel: Text, delivery: Int)
   | resolve(parcel: Text)
+  | release(parcel: Text, delivery: Int)
 
 pub table Refusal     | reason: Str {
   not_in_queue        | "isn't in the queue"
@@ -71,6 +72,7 @@ pub table Refusal     | reason: Str {
   not_latest_delivery | "has gone out again, or never had that delivery"
   set_aside           | "is set aside for a supervisor"
   not_set_aside       | "isn't set aside"
+  not_held            | "isn't held"
 }
 
 // The parcel is waiting, and none that's waiting is ahead of it.
@@ -120,6 +122,9 @@ pub spec fn Queue.allows(self, change: Change, now: Moment) -> Bool {
       and item.latest_delivery?.number == number
       and item.state(now) != :set_aside
     :resolve(parcel) => @items.get(parcel) is some(item) and item.state(now) == :set_aside
+    :release(parcel, number) => @items.get(parcel) is some(item)
+      and item.latest_delivery?.number == number
+      and item.state(now) == :held
   }
 }
 
@@ -144,7 +149,7 @@ pub spec fn Queue.new_among(self, parcels: [Text], count: Int) -> Int {
 }
 
 // Exactly what an accepted change does. It leaves nothing open but the order inside the map.
-pub spec fn Queue.becomes(self, change: Change, later: Queue) -> Bool {
+pub spec fn Queue.becomes(self, change: Change, now: Moment, later: Queue) -> Bool {
   match change {
     :add(parcels, allowed_attempts) => @gains(parcels, parcels.size, allowed_attempts, later)
     :deliver(parcel, inspector, deadline) => @differs_only_in(parcel, later)
@@ -160,7 +165,17 @@ pub spec fn Queue.becomes(self, change: Change, later: Queue) -> Bool {
     :acknowledge(parcel, _) | :resolve(parcel) => @differs_only_in(parcel, later)
       and later.next_delivery == @next_delivery
       and not later.items.has(parcel)
+    :release(parcel, _) => @differs_only_in(parcel, later)
+      and later.next_delivery == @next_delivery
+      and @items.get(parcel) is some(was)
+      and later.items.get(parcel) == was.ended_at(now)
   }
+}
+
+// The same item, except that its latest delivery has this deadline.
+spec fn Item.ended_at(self, deadline: Moment) -> Item {
+  delivery = @latest_delivery else return self
+  Item { ..self, latest_delivery: Delivery { ..delivery, deadline } }
 }
 
 spec fn Queue.differs_only_in(self, parcel: Text, later: Queue) -> Bool {
@@ -198,10 +213,11 @@ pub proof fn outcome_is_unique(
   one: Queue,
   other: Queue,
   change: Change,
+  now: Moment,
   one_later: Queue,
   other_later: Queue,
 ) {
-  require one == other, one.becomes(change, one_later), other.becomes(change, other_later)
+  require one == other, one.becomes(change, now, one_later), other.becomes(change, now, other_later)
   claim one_later == other_later
 
   if change is :add(parcels, _) {
@@ -221,13 +237,14 @@ proof fn same_are_new(one: Queue, other: Queue, parcels: [Text], count: Int) {
 // The only way to change a queue.
 pub fn Queue.apply(edit self, change: Change, now: Moment) {
   claim succeeds == (old self).allows(change, now)
-  claim if fails { identical(self, old self) } else { (old self).becomes(change, self) }
+  claim if fails { identical(self, old self) } else { (old self).becomes(change, now, self) }
 
   // A change leaves alone every parcel in the queue but the one that it names. Adding names none.
   claim every parcel, item in old @items {
     @items.get(parcel) == item or match change {
       :add(_, _) => false
-      :deliver(named, _, _) | :acknowledge(named, _) | :resolve(named) => named == parcel
+      :deliver(named, _, _) | :acknowledge(named, _) | :resolve(named) | :release(named, _) =>
+        named == parcel
     }
   }
 
@@ -278,15 +295,27 @@ pub fn Queue.apply(edit self, change: Change, now: Moment) {
     not @items.has(parcel)
   }
 
-  // Until the deadline, nothing but the inspector's own acknowledgment touches a parcel.
+  // A release frees the parcel at once, and neither takes it out nor gives back an attempt.
+  claim if succeeds and change is :release(parcel, _) {
+    (old @items).get(parcel) is some(was)
+      and @items.get(parcel) is some(item)
+      and item.attempts == was.attempts
+      and item.state(now) == if was.attempts < was.allowed_attempts { :waiting } else { :set_aside }
+  }
+
+  // Until the deadline, nothing but that delivery's own acknowledgment or release touches a parcel.
   claim every parcel, item in old @items {
     if item.latest_delivery is some(delivery) and now < delivery.deadline {
-      @items.get(parcel) == item or change == :acknowledge(parcel, delivery.number)
+      @items.get(parcel) == item
+        or change == :acknowledge(parcel, delivery.number)
+        or (change == :release(parcel, delivery.number)
+          and @items.get(parcel) == item.ended_at(now))
     }
   }
 
   // Once a parcel goes out again, its earlier deliveries are stale. They stay so whatever happens
-  // next, even if the parcel leaves and is added again, and they can never be acknowledged.
+  // next, even if the parcel leaves and is added again, and they can never be acknowledged or
+  // released.
   claim if succeeds and change is :deliver(parcel, _, _) {
     every number in 1..old @next_delivery { @is_stale(parcel, number) }
   }
@@ -297,13 +326,16 @@ pub fn Queue.apply(edit self, change: Change, now: Moment) {
     }
   }
 
-  claim if change is :acknowledge(parcel, number) and (old self).is_stale(parcel, number) { fails }
+  claim if change is :acknowledge(parcel, number) | :release(parcel, number) {
+    if (old self).is_stale(parcel, number) { fails }
+  }
 
   match change {
     :add(parcels, allowed_attempts) => @add(parcels, allowed_attempts)
     :deliver(parcel, inspector, deadline) => @deliver(parcel, inspector, deadline, now)
     :acknowledge(parcel, delivery) => @acknowledge(parcel, delivery, now)
     :resolve(parcel) => @resolve(parcel, now)
+    :release(parcel, delivery) => @release(parcel, delivery, now)
   }
 }
 
@@ -354,4 +386,13 @@ fn Queue.resolve(edit self, parcel: Str, now: Moment) {
   if item.state(now) != :set_aside { fail Refusal.not_set_aside }
 
   _ = @items.swap_remove(parcel)
+}
+
+fn Queue.release(edit self, parcel: Str, delivery: Int, now: Moment) {
+  edit item = @items.get(parcel) else fail Refusal.not_in_queue
+  latest = item.latest_delivery else fail Refusal.not_latest_delivery
+  if latest.number != delivery { fail Refusal.not_latest_delivery }
+  if item.state(now) != :held { fail Refusal.not_held }
+
+  item.latest_delivery = Delivery { ..latest, deadline: now }
 }

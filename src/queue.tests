@@ -91,3 +91,25 @@ test "only a supervisor takes out a parcel that's set aside" {
   queue.apply(:resolve("a"), minute(10))
   expect queue.items.is_empty()
 }
+
+test "a release moves the deadline to that moment, and the parcel has its old place" {
+  var queue = queue_of(["a", "b"], 3)
+  _ = queue.claim_at(minute(0))
+  now = each(minute(-5), minute(0), minute(10) - 1us)
+  queue.apply(:release("a", 1), now)
+  expect queue.items["a"].latest_delivery == Delivery { number: 1, inspector: "ann", deadline: now }
+  expect queue.apply(:release("a", 1), now) fails :not_held
+  expect queue.claim_at(now) == "a" and queue.items["a"].attempts == 2
+}
+
+test "only the delivery that holds a parcel can release it" {
+  var queue = queue_of(["a", "b", "c"], 3)
+  _ = queue.claim_at(minute(0))
+  _ = queue.claim_at(minute(0))
+  expect queue.apply(:release("d", 1), minute(1)) fails :not_in_queue
+  expect queue.apply(:release(each("b", "c"), 1), minute(1)) fails :not_latest_delivery
+  expect queue.apply(:release("a", 1), minute(10)) fails :not_held
+
+  _ = queue.claim_at(minute(10))
+  expect queue.apply(:release("a", 1), minute(each(5, 11, 30))) fails :not_latest_delivery
+}

@@ -68,7 +68,7 @@ pub fn Store.commit(take self, change: Change) -> Queue {
   }
 
   claim if succeeds {
-    (old @queue).allows(change, old @now) and (old @queue).becomes(change, result)
+    (old @queue).allows(change, old @now) and (old @queue).becomes(change, old @now, result)
   }
 
   claim (fails queue.Refusal(_)) == not (old @queue).allows(change, old @now)
@@ -114,7 +114,7 @@ fn Store.compact(edit self) {
 fn entries_in(change: Change) -> Int {
   match change {
     :add(parcels, _) => parcels.size
-    :deliver(_, _, _) | :acknowledge(_, _) | :resolve(_) => 1
+    :deliver(_, _, _) | :acknowledge(_, _) | :resolve(_) | :release(_, _) => 1
   }
 }
 
