@@ -414,6 +414,36 @@ test "the commands agree with the model on a busy day" with scenarios {
   ]))
 }
 
+test "the commands agree with the model on a day of releases" with scenarios {
+  with_queue(() => check_against_model([
+    :run(:add([:a, :b], 2)),
+    :run(:release(:a, 0)),
+    :run(:claim(:ann, :long)),
+    :run(:release(:c, 0)),
+    :later,
+    :run(:release(:a, 0)),
+    :run(:release(:a, 0)),
+
+    // Ann holds it again, and can release it again.
+    :clock_set_back,
+    :run(:release(:a, 0)),
+
+    // Releasing the last attempt sets the parcel aside.
+    :run(:claim(:bob, :long)),
+    :run(:release(:a, 1)),
+    :run(:release(:a, 0)),
+    :power_cut,
+    :run(:release(:a, 0)),
+    :run(:ack(:a, 0)),
+    :run(:resolve(:a)),
+
+    // An acknowledgment still counts while the parcel is waiting.
+    :run(:claim(:ann, :long)),
+    :run(:release(:b, 0)),
+    :run(:ack(:b, 0)),
+  ]))
+}
+
 // Parcel a is set aside, b is held under delivery 2, and c is waiting.
 fn with_busy_queue(scene: fn()) {
   with_queue(() => {
@@ -431,6 +461,7 @@ table Action | arguments: Str {
   add        | "q add d e"
   claim_one  | "q claim cat --hold 24h"
   ack        | "q ack b 2"
+  release    | "q release b 2"
   resolve    | "q resolve a"
   list       | "q list"
 }
@@ -476,6 +507,18 @@ test "a late acknowledgment and a new claim can't both succeed" with scenarios {
   })
 }
 
+test "of two releases at once, neither ends the delivery that comes between them" with scenarios {
+  with_queue(() => {
+    _ = output_of("add a")
+    _ = output_of("claim ann --hold 24h")
+    commands = ["q release a 1", "q claim bob --hold 24h", "q release a 1"]
+    outcomes = simulate(only: [], () => tasks.map_index(3, i => run_command(commands[i])))
+
+    expect [outcomes[0].exit_code, outcomes[2].exit_code].sorted() == [0, 1]
+    expect output_of("list --only held") == outcomes[1].stdout
+  })
+}
+
 test "whatever fails, inspectors who claim at once keep different parcels" with scenarios {
   with_queue(() => {
     _ = output_of("add a b c")
@@ -511,7 +554,7 @@ const output_lost = "returnq: the command was carried out, but its output was lo
 test "a command that meets a failure says truly whether its change was saved" with scenarios {
   set_time_limit(120s)
   with_busy_queue(() => {
-    command = each(Action.add, :claim_one, :ack, :resolve).arguments
+    command = each(Action.add, :claim_one, :ack, :release, :resolve).arguments
     earlier = output_of("list")
     outcome = simulate(only: [:error, :cut_short], () => run_command(command))
     if each(false, true) { power_loss() }
@@ -575,7 +618,7 @@ fn with_long_log(scene: fn()) {
 
 test "whatever fails during a compaction, the change is whole and nothing is lost" with scenarios {
   with_long_log(() => {
-    command = each("q claim cat --hold 24h", "q ack b 2")
+    command = each("q claim cat --hold 24h", "q ack b 2", "q release b 2")
     check_all_or_nothing(command, reads: ["q list"], ignored_files: [
       "q/head", "q/log.a", "q/log.b",
     ])

@@ -18,6 +18,7 @@ pub type Action =
   | add(Parcels, Attempts)
   | claim(Inspector, Hold)
   | ack(Parcel, Age)  // Age 0 is the last delivery that anyone got, and 1 the one before it.
+  | release(Parcel, Age)
   | resolve(Parcel)
 
 pub type Step = run(Action) | later | clock_set_back | power_cut
@@ -57,6 +58,10 @@ pub fn Model.run(edit self, action: Action) -> (Text, CommandResult) {
     :ack(parcel, age) => {
       number = @deliveries - age
       ("ack {parcel.name} {number}", @acknowledge(parcel, number))
+    }
+    :release(parcel, age) => {
+      number = @deliveries - age
+      ("release {parcel.name} {number}", @release(parcel, number))
     }
     :resolve(parcel) => ("resolve {parcel.name}", @resolve(parcel))
   }
@@ -102,6 +107,19 @@ fn Model.acknowledge(edit self, parcel: Parcel, number: Int) -> CommandResult {
 
   _ = @line.remove(position)
   CommandResult { stdout: "{parcel.name}\tinspected\n" }
+}
+
+fn Model.release(edit self, parcel: Parcel, number: Int) -> CommandResult {
+  position = @position_of(parcel) else return refused("isn't in the queue")
+  if @line[position].handouts.last()?.number != number {
+    return refused("has gone out again, or never had that delivery")
+  }
+
+  if @line[position].state(@minute) != "held" { return refused("isn't held") }
+
+  edit handouts = @line[position].handouts
+  handouts[handouts.size - 1].until = @minute
+  CommandResult { stdout: "{parcel.name}\treleased\n" }
 }
 
 fn Model.resolve(edit self, parcel: Parcel) -> CommandResult {

@@ -10,6 +10,9 @@ seq -f 'RMA-%07g' 0 999999 | xargs -s 120000 sh -c '"$PROGRAM" q add --attempts 
 "$PROGRAM" q ack RMA-0000000 1
 "$PROGRAM" q claim bob --hold 1us
 "$PROGRAM" q resolve RMA-0000001
+"$PROGRAM" q claim cat --hold 30d
+"$PROGRAM" q release RMA-0000002 3
+[ "$("$PROGRAM" q list --only set-aside | cut -f 1)" = RMA-0000002 ]
 
 "$PROGRAM" q list | cut -f 1 > listed
 seq -f 'RMA-%07g' 2 999999 | cmp - listed
