@@ -1,9 +1,10 @@
 # Notes
 
 ## Rules that must always hold
-1. No parcel is ever held by two inspectors at once. Only its own delivery's acknowledgment or release
-   touches a parcel that's held.
-2. If I acknowledge a parcel after it has gone out again, I'm refused, and the newer delivery stands.
+1. No parcel is ever held by two inspectors at once. Only its own delivery's acknowledgment or
+   release touches a parcel that's held.
+2. If I acknowledge a parcel after it has gone out again, I'm refused, and the newer delivery
+   stands.
 3. A parcel never goes out more often than it's allowed to. Then it's set aside for a supervisor.
 4. No parcel is lost: it stays in the queue until its inspector or a supervisor takes it out.
 5. If any parcel is waiting, a claim gets the one that has been in the queue longest.
@@ -12,8 +13,8 @@
 7. A command that's interrupted has either happened completely or left no trace.
 8. No label newly enters a queue with a character that Unicode marks as default ignorable, or with
    any space but U+0020.
-9. Every queue that's already saved still opens as it was, and each of its parcels can still be taken
-   out, whatever its label.
+9. Every queue that's already saved still opens as it was, and each of its parcels can still be
+   taken out, whatever its label.
 10. A release ends only the delivery that it names. If the parcel has gone out again, I'm refused,
     and the newer delivery stands.
 
@@ -23,9 +24,9 @@
 - One `add` is one change: all of its parcels go in, or none.
 - A label or an inspector's name can't be empty, begin or end with a space, or hold a control
   character.
-- `add` also refuses a label that breaks rule 8, even one that's in the queue already. That's a wrong
-  command line, and the message gives the first such label and its first such character's code. The
-  other commands, and inspectors' names, don't have this rule.
+- `add` also refuses a label that breaks rule 8, even one that's in the queue already. That's a
+  wrong command line, and the message gives the label and its first such character's code. Only the
+  first wrong label is reported. The other commands, and inspectors' names, don't have this rule.
 - Only `init` makes a queue, so a mistyped folder is an error. On an existing queue it does nothing.
 - Delivery numbers count up across the whole queue, and are never used twice, unless older files
   are restored.
@@ -37,17 +38,17 @@
 - An acknowledgment that's repeated is refused, since the parcel isn't in the queue any more.
 - A release makes its delivery's deadline this moment, and changes nothing else. From then on it's
   like any deadline that has passed, so the attempt stays used.
-- A release is refused with an acknowledgment's reason if the parcel isn't in the queue, or that isn't
-  its latest delivery. Otherwise, if the deadline has passed, it's "the parcel isn't held", as for a
-  repeated release.
-- Deadlines follow the machine's clock, and so does being set aside. If it's set back, a parcel whose
-  deadline had passed is held by its latest inspector again, even one that was released or set aside.
-  No earlier delivery comes back.
+- A release is refused with an acknowledgment's reason if the parcel isn't in the queue, or that
+  isn't its latest delivery. Otherwise, if the deadline has passed, it's "the parcel isn't held", as
+  for a repeated release.
+- Deadlines follow the machine's clock, and so does being set aside. If it's set back, a parcel
+  whose deadline had passed is held by its latest inspector again, even one that was released or set
+  aside. No earlier delivery comes back.
 - A parcel that's set aside stays in the queue until a supervisor takes it out with `resolve`. After
   that it can be added afresh.
 - `add` and `resolve` mean whichever parcel has that label now. So an `add` that's run again brings
-  back a parcel that was inspected in between, and a late `resolve` takes out a later return with the
-  same label, if that's set aside too.
+  back a parcel that was inspected in between, and a late `resolve` takes out a later return with
+  the same label, if that's set aside too.
 - A hold that would outlast the calendar ends at its last moment, in the year 20237.
 - If compacting fails, the command warns and still succeeds, since its change is saved.
 - The files keep the mode, group and ACL that their owner gives them. A new log takes those of the

@@ -20,8 +20,8 @@ its attempts used and allowed, and its latest delivery's number, inspector and d
 At its deadline a parcel is waiting again, in its old place, or is set aside if that was its last
 attempt. A supervisor takes such a parcel out with `returnq DIR resolve PARCEL`.
 
-`release` ends a hold early, as after `--hold 30d` for `30m`, by making its deadline this moment. The
-attempt stays used, so releasing the last one sets the parcel aside. It's refused unless that
+`release` ends a hold early, as after `--hold 30d` for `30m`, by making its deadline this moment.
+The attempt stays used, so releasing the last one sets the parcel aside. It's refused unless that
 delivery holds the parcel now.
 
 | Exit code | Meaning |
@@ -43,11 +43,11 @@ deadline passes as usual.
 In a script, put `--` before the labels. Otherwise one such as `-h` is read as an option.
 
 ## Labels
-`add` refuses a label that holds an invisible character (one that Unicode marks as default ignorable,
-such as the byte-order mark that begins a spreadsheet's export), or any space but the ordinary one.
-It exits with 2 and adds none of its parcels. The message gives the label and the character's code,
-as in `U+FEFF`. If such a label is in a queue already, the other commands take it, spelled exactly as
-`list` prints it.
+`add` refuses a label that holds an invisible character (one that Unicode marks as default
+ignorable, such as the byte-order mark that begins a spreadsheet's export), or any space but the
+ordinary one. It exits with 2 and adds none of its parcels. The message gives the label and the
+character's code, as in `U+FEFF`. If such a label is in a queue already, the other commands take it,
+spelled exactly as `list` prints it.
 
 Labels are otherwise compared exactly. So other look-alikes, such as two spellings of é, are
 different parcels, and can go to different inspectors.
@@ -58,7 +58,8 @@ of its bytes count, and their CRC-32C. A change is synced to the log, and then t
 head is replaced by a rename. Bytes past the head's size are half-written, and are ignored. Anything
 wrong before that is damage, which every command that reads the queue reports, and none repairs.
 When most of the log is history, a snapshot in the other log replaces it. A build from before
-`release` reports a log that holds one as damaged, so update every copy of the program together.
+`release` reports a log with a release in it as damaged, so update every copy of the program
+together.
 
 **Restoring older files isn't noticed,** whether it's just `head` or the whole folder. It drops the
 later changes, and their delivery numbers are used again. So a number that was given out before the
@@ -120,6 +121,7 @@ are distinct isn't checked: it follows from how the snapshot was made.
 - That commands take turns, so the rules above hold for inspectors who act at the same moment.
 - That damage is noticed, that the files stay small and keep their mode and group, and that files
   already saved can still be read.
-- Reading the command line, what `add`, `ack`, `release` and `resolve` print, all of `list`, and which
-  message and exit code each failure gives. The commands' output and exit codes are compared with a
-  plain model's, with deadlines to the minute, on a simulated clock that the tests move both ways.
+- Reading the command line, what `add`, `ack`, `release` and `resolve` print, all of `list`, and
+  which message and exit code each failure gives. The commands' output and exit codes are compared
+  with a plain model's, with deadlines to the minute, on a simulated clock that the tests move both
+  ways.
