@@ -4,6 +4,7 @@ import io
 import system
 import unicode
 import ./journal
+import ./ledger { Finding }
 import ./queue { Attempts, Change, Delivery, State }
 import ./report
 import ./store { Store }
@@ -19,6 +20,7 @@ type Command =
   | release(parcel: Name, delivery: Int)  // end a delivery's hold now, with no inspection
   | resolve(parcel: Name)                 // take out a parcel that's set aside
   | list(ListOptions)                     // show the parcels, from the front of the line
+  | records                               // show the parcels that have left, in that order
 
 data AddOptions {
   attempts: Attempts = 3,  // how often each parcel may go out
@@ -87,10 +89,10 @@ spec fn Command.asks_for(self, change: Change, turn: Store) -> Bool {
       and turn.queue.is_first_waiting(parcel, turn.now)
       and holder == inspector
       and deadline == turn.now + options.hold
-    :ack(parcel, delivery) => change == :acknowledge(parcel, delivery)
+    :ack(parcel, delivery) => change == :finish_inspected(parcel, delivery, Finding {})
     :release(parcel, delivery) => change == :release(parcel, delivery)
-    :resolve(parcel) => change == :resolve(parcel)
-    :init | :list(_) => false
+    :resolve(parcel) => change == :finish_resolved(parcel, Finding {}, none)
+    :init | :list(_) | :records => false
   }
 }
 
@@ -98,7 +100,7 @@ spec fn Command.asks_for(self, change: Change, turn: Store) -> Bool {
 fn run(folder: Path, command: Command) -> Text {
   // A command is one change, and it only succeeds once that's saved.
   claim Store.commit.calls.size <= 1
-  claim if succeeds and command is not :init | :list(_) { Store.commit returned _ }
+  claim if succeeds and command is not :init | :list(_) | :records { Store.commit returned _ }
 
   // It's the change that was asked for, in the folder that was named, all on one turn.
   claim store.open.calls.size <= 1
@@ -139,7 +141,7 @@ fn run(folder: Path, command: Command) -> Text {
     :add(parcels, options) => add(folder, parcels, options.attempts)
     :claim(inspector, options) => claim_first(folder, inspector, options.hold)
     :ack(parcel, delivery) => {
-      _ = store.open(folder).commit(:acknowledge(parcel, delivery))
+      _ = store.open(folder).commit(:finish_inspected(parcel, delivery, Finding {}))
       "{parcel}\tinspected\n"
     }
     :release(parcel, delivery) => {
@@ -147,12 +149,16 @@ fn run(folder: Path, command: Command) -> Text {
       "{parcel}\treleased\n"
     }
     :resolve(parcel) => {
-      _ = store.open(folder).commit(:resolve(parcel))
+      _ = store.open(folder).commit(:finish_resolved(parcel, Finding {}, none))
       "{parcel}\tresolved\n"
     }
     :list(options) => {
       turn = store.open(folder)
       report.listing(turn.queue, options.only, turn.now)
+    }
+    :records => {
+      turn = store.open(folder)
+      report.records(turn.queue.ledger)
     }
   }
 }

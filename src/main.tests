@@ -135,6 +135,24 @@ test "a mistaken hold can be released, but not once the parcel has gone out agai
   })
 }
 
+test "each parcel that leaves gets a record, in the order of leaving" with scenarios {
+  with_queue(() => {
+    _ = output_of("add a --attempts 1")
+    _ = output_of("add b")
+    for inspector in ["ann", "bob"] { _ = output_of("claim {inspector}") }
+    move_clock(2h)
+    _ = output_of("claim cat")
+    expect output_of("records") == ""
+
+    _ = output_of("ack b 3")
+    move_clock(-1h)
+    _ = output_of("resolve a")
+    power_loss()
+    expect output_of("records")
+      == "1\tb\tinspected\t-\t2/3\t3\tcat\t-\n2\ta\tresolved\t-\t1/1\t1\t-\t-\n"
+  })
+}
+
 test "a mistyped folder doesn't become a second queue" with scenarios {
   with_queue(() => {
     expect run_command("qq add a") == failure(4, "there's no queue in qq: make one with init")
@@ -298,6 +316,19 @@ test "a queue that's already on someone's disk can still be used" with scenarios
   })
 }
 
+test "parcels that left before records were kept have none" with scenarios {
+  scenarios.run(main, autostart: false, () => {
+    write_saved_queue(saved_head, saved_log)
+    expect output_of("records") == ""
+    expect output_of("add late aside") == "late\tadded\naside\tadded\n"
+    expect run_command("q ack late 4")
+      == failure(1, "refused: the parcel has gone out again, or never had that delivery")
+
+    _ = output_of("ack held 3")
+    expect output_of("records") == "1\theld\tinspected\t-\t1/3\t3\tbob\t-\n"
+  })
+}
+
 // Files from when `add` took invisible characters. The first two labels are in a snapshot, and the
 // others in a change.
 const lax_head = "ba9ca04083006e87abfcfac0e9ca1ba6983073186a"
@@ -376,6 +407,7 @@ fn check_against_model(steps: [Step]) {
       }
     }
 
+    expect output_of("records") == expected.records()
     expect with_minutes(output_of("list"), start) == expected.listing(none)
     for state in ["waiting", "held", "set-aside"] {
       expect with_minutes(output_of("list --only {state}"), start) == expected.listing(state)

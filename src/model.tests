@@ -25,7 +25,15 @@ pub type Step = run(Action) | later | clock_set_back | power_cut
 
 pub data Handout { number: Int, inspector: Inspector, until: Int }
 pub data Entry { parcel: Parcel, allowed: Int, handouts: List<Handout> = [] }
-pub data Model { line: List<Entry> = [], minute: Int = 0, deliveries: Int = 0 }
+pub data Finished { number: Int, entry: Entry, how: Text, who: Text }
+
+pub data Model {
+  line: List<Entry> = [],
+  finished: List<Finished> = [],
+  minute: Int = 0,
+  deliveries: Int = 0,
+  departures: Int = 0,
+}
 
 fn Entry.state(self, minute: Int) -> Str {
   if @handouts.last() is some(handout) and minute < handout.until { return "held" }
@@ -41,6 +49,23 @@ fn Entry.line(self, minute: Int) -> Text {
   }
 
   "{@parcel.name}\t{@state(minute)}\t{@handouts.size}/{@allowed}\t{delivery}\n"
+}
+
+fn Entry.last_handout(self) -> Handout { @handouts.last() else panic("it has gone out") }
+
+fn Finished.line(self) -> Text {
+  fields: List<Text> = [
+    "{@number}",
+    @entry.parcel.name,
+    @how,
+    "-",
+    "{@entry.handouts.size}/{@entry.allowed}",
+    "{@entry.last_handout().number}",
+    @who,
+    "-",
+  ]
+
+  fields.join("\t") + "\n"
 }
 
 fn refused(reason: Str) -> CommandResult { failure(1, "refused: the parcel {reason}") }
@@ -105,7 +130,7 @@ fn Model.acknowledge(edit self, parcel: Parcel, number: Int) -> CommandResult {
     return refused("is set aside for a supervisor")
   }
 
-  _ = @line.remove(position)
+  @finish(position, "inspected", @line[position].last_handout().inspector.name)
   CommandResult { stdout: "{parcel.name}\tinspected\n" }
 }
 
@@ -126,8 +151,14 @@ fn Model.resolve(edit self, parcel: Parcel) -> CommandResult {
   position = @position_of(parcel) else return refused("isn't in the queue")
   if @line[position].state(@minute) != "set-aside" { return refused("isn't set aside") }
 
-  _ = @line.remove(position)
+  @finish(position, "resolved", "-")
   CommandResult { stdout: "{parcel.name}\tresolved\n" }
+}
+
+fn Model.finish(edit self, position: Int, how: Text, who: Text) {
+  entry = @line.remove(position)
+  @departures += 1
+  @finished.push(Finished { number: @departures, entry, how, who })
 }
 
 // What `list` prints, for one state or for all.
@@ -135,3 +166,6 @@ pub fn Model.listing(self, only: Str?) -> Text {
   shown = @line.filter(entry => only is none or only == entry.state(@minute))
   shown.map(entry => entry.line(@minute)).join("")
 }
+
+// What `records` prints.
+pub fn Model.records(self) -> Text { @finished.map(record => record.line()).join("") }

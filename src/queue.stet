@@ -1,5 +1,6 @@
 // The queue's rules. Nothing here reads a clock or a file: each change comes with its time.
 import bytes { Bytes }
+import ./ledger { Finding, Ledger, Record }
 
 pub type Attempts = Int where it >= 1, "has to be at least 1"
 
@@ -33,6 +34,7 @@ pub type Queue {
   pub readonly items: Map<Text, Item> = Map(),
   pub readonly next_place: Int = 1,
   pub readonly next_delivery: Int = 1,
+  pub readonly ledger: Ledger = Ledger.new(),
 }
   claim every _, item in @items { 0 <= item.attempts <= item.allowed_attempts }
   claim every _, item in @items { item.place < @next_place }
@@ -50,7 +52,7 @@ pub spec fn Queue.has_distinct_places(self) -> Bool {
 }
 
 pub spec fn Queue.is_unused(self) -> Bool {
-  @items.is_empty() and @next_place == 1 and @next_delivery == 1
+  @items.is_empty() and @next_place == 1 and @next_delivery == 1 and @ledger.is_unused()
 }
 
 pub fn Queue.new() -> Queue {
@@ -62,9 +64,17 @@ pub fn Queue.new() -> Queue {
 pub type Change =
   | add(parcels: List<Text>, allowed_attempts: Attempts)
   | deliver(parcel: Text, inspector: Text, deadline: Moment)
-  | acknowledge(parcel: Text, delivery: Int)
-  | resolve(parcel: Text)
+  | finish_inspected(parcel: Text, delivery: Int, finding: Finding)
+  | finish_resolved(parcel: Text, finding: Finding, by: Text?)
   | release(parcel: Text, delivery: Int)
+  // Only logs from before records were kept have these two. They take a parcel out and make none.
+  | old_acknowledge(parcel: Text, delivery: Int)
+  | old_resolve(parcel: Text)
+
+pub Change is Bytes {
+  old_acknowledge as "acknowledge"
+  old_resolve as "resolve"
+}
 
 pub table Refusal     | reason: Str {
   not_in_queue        | "isn't in the queue"
@@ -118,10 +128,12 @@ pub spec fn Queue.allows(self, change: Change, now: Moment) -> Bool {
   match change {
     :add(_, _) => true
     :deliver(parcel, _, _) => @items.get(parcel) is some(item) and item.state(now) == :waiting
-    :acknowledge(parcel, number) => @items.get(parcel) is some(item)
+    :finish_inspected(parcel, number, _) | :old_acknowledge(parcel, number) => @items.get(parcel)
+        is some(item)
       and item.latest_delivery?.number == number
       and item.state(now) != :set_aside
-    :resolve(parcel) => @items.get(parcel) is some(item) and item.state(now) == :set_aside
+    :finish_resolved(parcel, _, _) | :old_resolve(parcel) =>
+      @items.get(parcel) is some(item) and item.state(now) == :set_aside
     :release(parcel, number) => @items.get(parcel) is some(item)
       and item.latest_delivery?.number == number
       and item.state(now) == :held
@@ -150,6 +162,10 @@ pub spec fn Queue.new_among(self, parcels: [Text], count: Int) -> Int {
 
 // Exactly what an accepted change does. It leaves nothing open but the order inside the map.
 pub spec fn Queue.becomes(self, change: Change, now: Moment, later: Queue) -> Bool {
+  @line_becomes(change, now, later) and @ledger_becomes(change, now, later.ledger)
+}
+
+spec fn Queue.line_becomes(self, change: Change, now: Moment, later: Queue) -> Bool {
   match change {
     :add(parcels, allowed_attempts) => @gains(parcels, parcels.size, allowed_attempts, later)
     :deliver(parcel, inspector, deadline) => @differs_only_in(parcel, later)
@@ -162,14 +178,56 @@ pub spec fn Queue.becomes(self, change: Change, now: Moment, later: Queue) -> Bo
         attempts: item.attempts,
         latest_delivery: Delivery { number: @next_delivery, inspector, deadline },
       }
-    :acknowledge(parcel, _) | :resolve(parcel) => @differs_only_in(parcel, later)
-      and later.next_delivery == @next_delivery
-      and not later.items.has(parcel)
+    :finish_inspected(parcel, _, _) | :finish_resolved(parcel, _, _) => @loses(parcel, later)
+    :old_acknowledge(parcel, _) | :old_resolve(parcel) => @loses(parcel, later)
     :release(parcel, _) => @differs_only_in(parcel, later)
       and later.next_delivery == @next_delivery
       and @items.get(parcel) is some(was)
       and later.items.get(parcel) == was.ended_at(now)
   }
+}
+
+spec fn Queue.ledger_becomes(self, change: Change, now: Moment, later: Ledger) -> Bool {
+  match change {
+    :finish_inspected(parcel, delivery, finding) => @items.get(parcel) is some(item)
+      and @ledger.gains(
+        Record {
+          number: @ledger.next_number,
+          parcel,
+          outcome: :inspected,
+          finding,
+          attempts: item.attempts,
+          allowed_attempts: item.allowed_attempts,
+          delivery,
+          who: item.latest_delivery?.inspector,
+          left_at: now,
+        },
+        later,
+      )
+    :finish_resolved(parcel, finding, by) => @items.get(parcel) is some(item)
+      and @ledger.gains(
+        Record {
+          number: @ledger.next_number,
+          parcel,
+          outcome: :resolved,
+          finding,
+          attempts: item.attempts,
+          allowed_attempts: item.allowed_attempts,
+          delivery: item.latest_delivery?.number,
+          who: by,
+          left_at: now,
+        },
+        later,
+      )
+    :add(_, _) | :deliver(_, _, _) | :release(_, _) | :old_acknowledge(_, _) | :old_resolve(_) =>
+      later == @ledger
+  }
+}
+
+spec fn Queue.loses(self, parcel: Text, later: Queue) -> Bool {
+  @differs_only_in(parcel, later)
+    and later.next_delivery == @next_delivery
+    and not later.items.has(parcel)
 }
 
 // The same item, except that its latest delivery has this deadline.
@@ -243,8 +301,9 @@ pub fn Queue.apply(edit self, change: Change, now: Moment) {
   claim every parcel, item in old @items {
     @items.get(parcel) == item or match change {
       :add(_, _) => false
-      :deliver(named, _, _) | :acknowledge(named, _) | :resolve(named) | :release(named, _) =>
-        named == parcel
+      :deliver(named, _, _) | :release(named, _) => named == parcel
+      :finish_inspected(named, _, _) | :finish_resolved(named, _, _) => named == parcel
+      :old_acknowledge(named, _) | :old_resolve(named) => named == parcel
     }
   }
 
@@ -291,7 +350,7 @@ pub fn Queue.apply(edit self, change: Change, now: Moment) {
       and item.place == was.place
   }
 
-  claim if succeeds and change is :acknowledge(parcel, _) | :resolve(parcel) {
+  claim if succeeds and change is :finish_inspected(parcel, _, _) | :finish_resolved(parcel, _, _) {
     not @items.has(parcel)
   }
 
@@ -307,7 +366,9 @@ pub fn Queue.apply(edit self, change: Change, now: Moment) {
   claim every parcel, item in old @items {
     if item.latest_delivery is some(delivery) and now < delivery.deadline {
       @items.get(parcel) == item
-        or change == :acknowledge(parcel, delivery.number)
+        or (change is :finish_inspected(named, number, _) | :old_acknowledge(named, number)
+          and named == parcel
+          and number == delivery.number)
         or (change == :release(parcel, delivery.number)
           and @items.get(parcel) == item.ended_at(now))
     }
@@ -326,16 +387,26 @@ pub fn Queue.apply(edit self, change: Change, now: Moment) {
     }
   }
 
-  claim if change is :acknowledge(parcel, number) | :release(parcel, number) {
+  claim if change is :finish_inspected(parcel, number, _)
+      | :old_acknowledge(parcel, number)
+      | :release(parcel, number) {
     if (old self).is_stale(parcel, number) { fails }
   }
 
   match change {
     :add(parcels, allowed_attempts) => @add(parcels, allowed_attempts)
     :deliver(parcel, inspector, deadline) => @deliver(parcel, inspector, deadline, now)
-    :acknowledge(parcel, delivery) => @acknowledge(parcel, delivery, now)
-    :resolve(parcel) => @resolve(parcel, now)
+    :finish_inspected(parcel, delivery, finding) => {
+      item = @acknowledge(parcel, delivery, now)
+      @record(parcel, item, :inspected, finding, item.latest_delivery?.inspector, now)
+    }
+    :finish_resolved(parcel, finding, by) => {
+      item = @resolve(parcel, now)
+      @record(parcel, item, :resolved, finding, by, now)
+    }
     :release(parcel, delivery) => @release(parcel, delivery, now)
+    :old_acknowledge(parcel, delivery) => _ = @acknowledge(parcel, delivery, now)
+    :old_resolve(parcel) => _ = @resolve(parcel, now)
   }
 }
 
@@ -373,19 +444,41 @@ fn Queue.deliver(edit self, parcel: Str, inspector: Str, deadline: Moment, now: 
   @next_delivery += 1
 }
 
-fn Queue.acknowledge(edit self, parcel: Str, delivery: Int, now: Moment) {
+fn Queue.acknowledge(edit self, parcel: Str, delivery: Int, now: Moment) -> Item {
   item = @items.get(parcel) else fail Refusal.not_in_queue
   if item.latest_delivery?.number != delivery { fail Refusal.not_latest_delivery }
   if item.state(now) == :set_aside { fail Refusal.set_aside }
 
-  _ = @items.swap_remove(parcel)
+  @items.swap_remove(parcel) else panic("it was just found")
 }
 
-fn Queue.resolve(edit self, parcel: Str, now: Moment) {
+fn Queue.resolve(edit self, parcel: Str, now: Moment) -> Item {
   item = @items.get(parcel) else fail Refusal.not_in_queue
   if item.state(now) != :set_aside { fail Refusal.not_set_aside }
 
-  _ = @items.swap_remove(parcel)
+  @items.swap_remove(parcel) else panic("it was just found")
+}
+
+fn Queue.record(
+  edit self,
+  parcel: Str,
+  item: Item,
+  outcome: ledger.Outcome,
+  finding: Finding,
+  who: Text?,
+  now: Moment,
+) {
+  @ledger.add(Record {
+    number: @ledger.next_number,
+    parcel,
+    outcome,
+    finding,
+    attempts: item.attempts,
+    allowed_attempts: item.allowed_attempts,
+    delivery: item.latest_delivery?.number,
+    who,
+    left_at: now,
+  })
 }
 
 fn Queue.release(edit self, parcel: Str, delivery: Int, now: Moment) {

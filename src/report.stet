@@ -1,4 +1,5 @@
 // What the commands print: a line for each parcel, with tabs between its fields.
+import ./ledger { Ledger, Record }
 import ./queue { Item, Queue, State }
 
 // The parcel, its state and its attempts, and then its latest delivery's number, inspector and
@@ -24,4 +25,19 @@ pub fn listing(listed: Queue, only: State?, now: Moment) -> Text {
   var output = ""
   for (_, text) in lines { output.add(text) }
   output
+}
+
+// The records in the order of their numbers.
+pub fn records(listed: Ledger) -> Text {
+  var output = ""
+  for record in listed.records { output.add(record_line(record)) }
+  output
+}
+
+fn record_line(record: Record) -> Text {
+  what = "{record.parcel}\t{record.outcome.name}\t{record.finding.verdict?.name else "-"}"
+  attempts = "{record.attempts}/{record.allowed_attempts}"
+  delivery = if record.delivery is some(number) { "{number}" } else { "-" }
+  who = record.who else "-"
+  "{record.number}\t{what}\t{attempts}\t{delivery}\t{who}\t{record.finding.note else "-"}\n"
 }

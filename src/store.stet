@@ -17,7 +17,7 @@ claim every record: Record { bytes.try_decode<Record>(bytes.encode(record)) == r
 // One process's turn at the queue. Others wait until it's committed or dropped.
 pub type Store {
   journal: Journal,
-  entries: Int,  // how many times the journal names a parcel
+  entries: Int,  // how many times the journal names a parcel, in the line or in the ledger
   pub readonly queue: Queue,
   pub readonly now: Moment,
 }
@@ -91,7 +91,7 @@ pub fn Store.commit(take self, change: Change) -> Queue {
   proof change_restores(old @queue, record, change, @now, @queue)
   @journal.append(record)
 
-  if @entries + entries_in(change) > 2 * @queue.items.size + spare_entries { @compact() }
+  if @entries + entries_in(change) > 2 * snapshot_entries(@queue) + spare_entries { @compact() }
   take @queue
 }
 
@@ -114,9 +114,12 @@ fn Store.compact(edit self) {
 fn entries_in(change: Change) -> Int {
   match change {
     :add(parcels, _) => parcels.size
-    :deliver(_, _, _) | :acknowledge(_, _) | :resolve(_) | :release(_, _) => 1
+    :deliver(_, _, _) | :finish_inspected(_, _, _) | :finish_resolved(_, _, _) | :release(_, _) => 1
+    :old_acknowledge(_, _) | :old_resolve(_) => 1
   }
 }
+
+fn snapshot_entries(saved: Queue) -> Int { saved.items.size + saved.ledger.records.size }
 
 // Returns the queue and the number of entries, or none if this program couldn't have written the
 // bytes.
@@ -140,7 +143,7 @@ fn replay(contents: [u8]) -> (Queue, Int)? {
         entries += entries_in(change)
       }
       :snapshot(saved) => {
-        entries += saved.items.size
+        entries += snapshot_entries(saved)
         replayed = saved
       }
     }

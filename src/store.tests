@@ -1,4 +1,5 @@
 import system { FakeDisk }
+import ./ledger { Finding }
 
 with Fs, Disk, FileInfo, FileControl = FakeDisk.new()
 
@@ -22,7 +23,7 @@ test "a refused change writes nothing" {
   create("q")
   _ = commit(:add(["a"], 2))
   files = copy Fs.files
-  expect commit(:acknowledge("a", 1)) fails :not_latest_delivery
+  expect commit(:finish_inspected("a", 1, Finding {})) fails :not_latest_delivery
   expect Fs.files == files
 }
 
@@ -33,7 +34,7 @@ fn append_raw(record: [u8]) {
 
 test "a record that makes no sense is damage, even with a good checksum" {
   create("q")
-  impossible = bytes.encode(Record.change(:resolve("a"), Clock.now()))
+  impossible = bytes.encode(Record.change(:finish_resolved("a", Finding {}, none), Clock.now()))
   append_raw(each(impossible, concat(["nonsense"])))
   expect open("q") fails journal.Damaged { file: "q/log.a" }
 }
@@ -47,13 +48,14 @@ test "the files stay small as parcels pass through, and compacting loses nothing
     changes: List<Change> = [
       :add(["a"], 1),
       :deliver("a", "bob", deadline),
-      :acknowledge("a", delivery),
+      :finish_inspected("a", delivery, Finding {}),
     ]
     for change in changes {
       committed = commit(change)
       expect open("q").queue == committed
     }
 
-    expect Fs.files.values().sum(file => file.size) < 8000
+    records = delivery - 1
+    expect Fs.files.values().sum(file => file.size) < 8000 + 100 * records
   }
 }

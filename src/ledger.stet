@@ -1,0 +1,45 @@
+// The records of the parcels that have left the queue.
+import bytes { Bytes }
+
+pub type Outcome = inspected | resolved
+pub type Verdict = restock | repair | scrap | reject
+
+// What was decided about a parcel.
+pub data Finding { verdict: Verdict? = none, note: Text? = none }
+
+pub data Record {
+  number: Int,
+  parcel: Text,
+  outcome: Outcome,
+  finding: Finding,
+  attempts: Int,
+  allowed_attempts: Int,
+  delivery: Int?,  // the number of the parcel's latest
+  who: Text?,
+  left_at: Moment,
+}
+
+pub type Ledger { pub readonly records: List<Record> = [], pub readonly next_number: Int = 1 }
+  // The numbers start at 1 or later, and run without a gap up to the last that was given out.
+  claim @records.size < @next_number
+  claim every position, record in @records {
+    record.number == @next_number - @records.size + position
+  }
+
+pub Ledger is Bytes
+
+pub spec fn Ledger.is_unused(self) -> Bool { @records.is_empty() and @next_number == 1 }
+
+pub fn Ledger.new() -> Ledger { Ledger {} }
+
+pub spec fn Ledger.gains(self, record: Record, later: Ledger) -> Bool {
+  later.records == @records + [record] and later.next_number == @next_number + 1
+}
+
+pub fn Ledger.add(edit self, take record: Record) {
+  proved require record.number == @next_number
+  claim (old self).gains(old record, self)
+
+  @records.push(record)
+  @next_number += 1
+}
