@@ -4,7 +4,7 @@ import io
 import system
 import unicode
 import ./journal
-import ./ledger { Finding }
+import ./ledger { Finding, Verdict }
 import ./queue { Attempts, Change, Delivery, State }
 import ./report
 import ./store { Store }
@@ -13,14 +13,14 @@ import ./store { Store }
 data Options { folder: cli.File, command: Command }
 
 type Command =
-  | init                                  // make an empty queue
-  | add(parcels: Parcels, AddOptions)     // put parcels at the end of the line
-  | claim(inspector: Name, ClaimOptions)  // take the first parcel that's waiting
-  | ack(parcel: Name, delivery: Int)      // say that a parcel has been inspected
-  | release(parcel: Name, delivery: Int)  // end a delivery's hold now, with no inspection
-  | resolve(parcel: Name)                 // take out a parcel that's set aside
-  | list(ListOptions)                     // show the parcels, from the front of the line
-  | records                               // show the parcels that have left, in that order
+  | init                                          // make an empty queue
+  | add(parcels: Parcels, AddOptions)             // put parcels at the end of the line
+  | claim(inspector: Name, ClaimOptions)          // take the first parcel that's waiting
+  | ack(parcel: Name, delivery: Int, AckOptions)  // say that a parcel has been inspected
+  | release(parcel: Name, delivery: Int)          // end a delivery's hold now, with no inspection
+  | resolve(parcel: Name, ResolveOptions)         // take out a parcel that's set aside
+  | list(ListOptions)                             // show the parcels, from the front of the line
+  | records                                       // show the parcels that have left, in that order
 
 data AddOptions {
   attempts: Attempts = 3,  // how often each parcel may go out
@@ -30,11 +30,28 @@ data ClaimOptions {
   hold: Hold = 15m,  // how long the parcel is hidden from other inspectors
 }
 
+data AckOptions {
+  verdict: Verdict?,  // what should happen to the goods
+  note: Name?,        // anything else for the record
+}
+
+data ResolveOptions {
+  verdict: Verdict?,  // what should happen to the goods
+  note: Name?,        // anything else for the record
+  by: Name?,          // who took the parcel out
+}
+
 data ListOptions {
   only: State?,  // show just the parcels in this state
 }
 
 Options is cli.Cli { folder as "DIR", command as "COMMAND" }
+AckOptions is cli.Cli { verdict as "--verdict", note as "--note TEXT" }
+
+ResolveOptions is cli.Cli {
+  verdict as "--verdict", note as "--note TEXT", by as "--by NAME"
+}
+
 ListOptions is cli.Cli { only as "--only" }
 
 type Name = Text
@@ -89,9 +106,16 @@ spec fn Command.asks_for(self, change: Change, turn: Store) -> Bool {
       and turn.queue.is_first_waiting(parcel, turn.now)
       and holder == inspector
       and deadline == turn.now + options.hold
-    :ack(parcel, delivery) => change == :finish_inspected(parcel, delivery, Finding {})
+    :ack(parcel, delivery, options) => change == :finish_inspected(parcel, delivery, Finding {
+      verdict: options.verdict,
+      note: options.note,
+    })
     :release(parcel, delivery) => change == :release(parcel, delivery)
-    :resolve(parcel) => change == :finish_resolved(parcel, Finding {}, none)
+    :resolve(parcel, options) => change == :finish_resolved(
+      parcel,
+      Finding { verdict: options.verdict, note: options.note },
+      options.by,
+    )
     :init | :list(_) | :records => false
   }
 }
@@ -129,7 +153,7 @@ fn run(folder: Path, command: Command) -> Text {
 
   // Only the rules refuse a change, and they never refuse `add` or `claim`.
   claim if fails queue.Refusal(_) {
-    command is :ack(_, _) | :release(_, _) | :resolve(_)
+    command is :ack(_, _, _) | :release(_, _) | :resolve(_, _)
       and any Store.commit(turn, change) failed _ { not turn.queue.allows(change, turn.now) }
   }
 
@@ -140,16 +164,18 @@ fn run(folder: Path, command: Command) -> Text {
     }
     :add(parcels, options) => add(folder, parcels, options.attempts)
     :claim(inspector, options) => claim_first(folder, inspector, options.hold)
-    :ack(parcel, delivery) => {
-      _ = store.open(folder).commit(:finish_inspected(parcel, delivery, Finding {}))
+    :ack(parcel, delivery, options) => {
+      finding = Finding { verdict: options.verdict, note: options.note }
+      _ = store.open(folder).commit(:finish_inspected(parcel, delivery, finding))
       "{parcel}\tinspected\n"
     }
     :release(parcel, delivery) => {
       _ = store.open(folder).commit(:release(parcel, delivery))
       "{parcel}\treleased\n"
     }
-    :resolve(parcel) => {
-      _ = store.open(folder).commit(:finish_resolved(parcel, Finding {}, none))
+    :resolve(parcel, options) => {
+      finding = Finding { verdict: options.verdict, note: options.note }
+      _ = store.open(folder).commit(:finish_resolved(parcel, finding, options.by))
       "{parcel}\tresolved\n"
     }
     :list(options) => {

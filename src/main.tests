@@ -6,7 +6,7 @@ import server/scenarios {
 }
 import tasks
 import time
-import ./model { Model, Step }
+import ./model { Model, Remarks, Step }
 import ./helpers { failure, output_of, without_deadline }
 
 fn with_queue(scene: fn()) {
@@ -153,6 +153,22 @@ test "each parcel that leaves gets a record, in the order of leaving" with scena
   })
 }
 
+test "a record has the verdict, note and name that were given" with scenarios {
+  with_queue(() => {
+    verdict = each("restock", "repair", "scrap", "reject")
+    _ = output_of("add a b --attempts 1")
+    _ = output_of("claim ann --hold 24h")
+    _ = output_of("claim bob")
+    move_clock(1h)
+    expect output_of("ack a 1 --verdict {verdict} --note 'écran\u{a0}cassé'") == "a\tinspected\n"
+    expect output_of("resolve b --by 'Sue B' --note=-x --verdict {verdict}") == "b\tresolved\n"
+    expect output_of("records").lines() == [
+      "1\ta\tinspected\t{verdict}\t1/1\t1\tann\técran\u{a0}cassé",
+      "2\tb\tresolved\t{verdict}\t1/1\t2\tSue B\t-x",
+    ]
+  })
+}
+
 test "a mistyped folder doesn't become a second queue" with scenarios {
   with_queue(() => {
     expect run_command("qq add a") == failure(4, "there's no queue in qq: make one with init")
@@ -262,10 +278,23 @@ test "a bad command line changes nothing" with scenarios {
       "ack a",
       "ack a x",
       "ack 'a\nb' 1",
+      "ack a 1 --verdict keep",
+      "ack a 1 --verdict Scrap",
+      "ack a 1 --verdict -",
+      "ack a 1 --note",
+      "ack a 1 --note ''",
+      "ack a 1 --note 'a '",
+      "ack a 1 --note 'a\tb'",
+      "ack a 1 --by sue",
       "release a",
       "release a x",
       "release 'a\nb' 1",
       "resolve 'a\nb'",
+      "resolve a --verdict ''",
+      "resolve a --note 'a\nb'",
+      "resolve a --by ''",
+      "resolve a --by ' sue'",
+      "resolve a --by 'a\tb'",
       "list --only lost",
     ] {
       expect run_command("q {arguments}").exit_code == 2
@@ -427,8 +456,8 @@ test "the commands agree with the model on a busy day" with scenarios {
     :run(:claim(:ann, :brief)),
     :run(:claim(:bob, :long)),
     :later,
-    :run(:ack(:c, 1)),
-    :run(:resolve(:a)),
+    :run(:ack(:c, 1, Remarks {})),
+    :run(:resolve(:a, Remarks {}, none)),
     :run(:claim(:ann, :brief)),
     :run(:claim(:bob, :brief)),
     :later,
@@ -436,12 +465,12 @@ test "the commands agree with the model on a busy day" with scenarios {
     :later,
     :run(:claim(:bob, :long)),
     :power_cut,
-    :run(:ack(:b, 1)),
-    :run(:resolve(:c)),
-    :run(:resolve(:c)),
+    :run(:ack(:b, 1, Remarks {})),
+    :run(:resolve(:c, Remarks {}, none)),
+    :run(:resolve(:c, Remarks {}, none)),
     :run(:add([:c], 3)),
-    :run(:ack(:a, 2)),
-    :run(:ack(:a, 2)),
+    :run(:ack(:a, 2, Remarks {})),
+    :run(:ack(:a, 2, Remarks {})),
     :run(:init),
   ]))
 }
@@ -466,13 +495,13 @@ test "the commands agree with the model on a day of releases" with scenarios {
     :run(:release(:a, 0)),
     :power_cut,
     :run(:release(:a, 0)),
-    :run(:ack(:a, 0)),
-    :run(:resolve(:a)),
+    :run(:ack(:a, 0, Remarks {})),
+    :run(:resolve(:a, Remarks {}, none)),
 
     // An acknowledgment still counts while the parcel is waiting.
     :run(:claim(:ann, :long)),
     :run(:release(:b, 0)),
-    :run(:ack(:b, 0)),
+    :run(:ack(:b, 0, Remarks {})),
   ]))
 }
 

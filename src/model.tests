@@ -8,6 +8,10 @@ pub type Inspector = ann | bob
 pub type Attempts = Int where 1 <= it <= 3
 pub type Age = Int where 0 <= it <= 3
 
+pub type Verdict = restock | repair | scrap | reject
+pub type Note = dented | wet
+pub data Remarks { verdict: Verdict? = none, note: Note? = none }
+
 pub table Hold | minutes: Int {
   brief        | 5
   long         | 20
@@ -17,15 +21,16 @@ pub type Action =
   | init
   | add(Parcels, Attempts)
   | claim(Inspector, Hold)
-  | ack(Parcel, Age)  // Age 0 is the last delivery that anyone got, and 1 the one before it.
+  // Age 0 is the last delivery that anyone got, and 1 the one before it.
+  | ack(Parcel, Age, Remarks)
   | release(Parcel, Age)
-  | resolve(Parcel)
+  | resolve(Parcel, Remarks, Inspector?)
 
 pub type Step = run(Action) | later | clock_set_back | power_cut
 
 pub data Handout { number: Int, inspector: Inspector, until: Int }
 pub data Entry { parcel: Parcel, allowed: Int, handouts: List<Handout> = [] }
-pub data Finished { number: Int, entry: Entry, how: Text, who: Text }
+pub data Finished { number: Int, entry: Entry, how: Text, remarks: Remarks, who: Inspector? }
 
 pub data Model {
   line: List<Entry> = [],
@@ -58,14 +63,22 @@ fn Finished.line(self) -> Text {
     "{@number}",
     @entry.parcel.name,
     @how,
-    "-",
+    @remarks.verdict?.name else "-",
     "{@entry.handouts.size}/{@entry.allowed}",
     "{@entry.last_handout().number}",
-    @who,
-    "-",
+    @who?.name else "-",
+    @remarks.note?.name else "-",
   ]
 
   fields.join("\t") + "\n"
+}
+
+fn option(name: Str, value: Str?) -> Text {
+  if value is some(given) { " --{name} {given}" } else { "" }
+}
+
+fn Remarks.options(self) -> Text {
+  option("verdict", @verdict?.name) + option("note", @note?.name)
 }
 
 fn refused(reason: Str) -> CommandResult { failure(1, "refused: the parcel {reason}") }
@@ -80,15 +93,18 @@ pub fn Model.run(edit self, action: Action) -> (Text, CommandResult) {
     }
     :claim(inspector, hold) =>
       ("claim {inspector.name} --hold {hold.minutes}m", @hand_out(inspector, hold))
-    :ack(parcel, age) => {
+    :ack(parcel, age, remarks) => {
       number = @deliveries - age
-      ("ack {parcel.name} {number}", @acknowledge(parcel, number))
+      ("ack {parcel.name} {number}{remarks.options()}", @acknowledge(parcel, number, remarks))
     }
     :release(parcel, age) => {
       number = @deliveries - age
       ("release {parcel.name} {number}", @release(parcel, number))
     }
-    :resolve(parcel) => ("resolve {parcel.name}", @resolve(parcel))
+    :resolve(parcel, remarks, by) => {
+      options = remarks.options() + option("by", by?.name)
+      ("resolve {parcel.name}{options}", @resolve(parcel, remarks, by))
+    }
   }
 }
 
@@ -120,7 +136,7 @@ fn Model.hand_out(edit self, inspector: Inspector, hold: Hold) -> CommandResult 
   CommandResult { stdout: @line[position].line(@minute) }
 }
 
-fn Model.acknowledge(edit self, parcel: Parcel, number: Int) -> CommandResult {
+fn Model.acknowledge(edit self, parcel: Parcel, number: Int, remarks: Remarks) -> CommandResult {
   position = @position_of(parcel) else return refused("isn't in the queue")
   if @line[position].handouts.last()?.number != number {
     return refused("has gone out again, or never had that delivery")
@@ -130,7 +146,7 @@ fn Model.acknowledge(edit self, parcel: Parcel, number: Int) -> CommandResult {
     return refused("is set aside for a supervisor")
   }
 
-  @finish(position, "inspected", @line[position].last_handout().inspector.name)
+  @finish(position, "inspected", remarks, @line[position].last_handout().inspector)
   CommandResult { stdout: "{parcel.name}\tinspected\n" }
 }
 
@@ -147,18 +163,18 @@ fn Model.release(edit self, parcel: Parcel, number: Int) -> CommandResult {
   CommandResult { stdout: "{parcel.name}\treleased\n" }
 }
 
-fn Model.resolve(edit self, parcel: Parcel) -> CommandResult {
+fn Model.resolve(edit self, parcel: Parcel, remarks: Remarks, by: Inspector?) -> CommandResult {
   position = @position_of(parcel) else return refused("isn't in the queue")
   if @line[position].state(@minute) != "set-aside" { return refused("isn't set aside") }
 
-  @finish(position, "resolved", "-")
+  @finish(position, "resolved", remarks, by)
   CommandResult { stdout: "{parcel.name}\tresolved\n" }
 }
 
-fn Model.finish(edit self, position: Int, how: Text, who: Text) {
+fn Model.finish(edit self, position: Int, how: Text, remarks: Remarks, who: Inspector?) {
   entry = @line.remove(position)
   @departures += 1
-  @finished.push(Finished { number: @departures, entry, how, who })
+  @finished.push(Finished { number: @departures, entry, how, remarks, who })
 }
 
 // What `list` prints, for one state or for all.
