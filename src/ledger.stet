@@ -19,6 +19,15 @@ pub data Record {
   left_at: Moment,
 }
 
+// Which records to show.
+pub data Filter { parcel: Text?, verdict: Verdict?, after: Int }
+
+pub fn Filter.matches(self, record: Record) -> Bool {
+  record.number > @after
+    and (@parcel is none or @parcel == record.parcel)
+    and (@verdict is none or @verdict == record.finding.verdict)
+}
+
 pub type Ledger { pub readonly records: List<Record> = [], pub readonly next_number: Int = 1 }
   // The numbers start at 1 or later, and run without a gap up to the last that was given out.
   claim @records.size < @next_number

@@ -4,7 +4,7 @@ import io
 import system
 import unicode
 import ./journal
-import ./ledger { Finding, Verdict }
+import ./ledger { Filter, Finding, Verdict }
 import ./queue { Attempts, Change, Delivery, State }
 import ./report
 import ./store { Store }
@@ -20,7 +20,7 @@ type Command =
   | release(parcel: Name, delivery: Int)          // end a delivery's hold now, with no inspection
   | resolve(parcel: Name, ResolveOptions)         // take out a parcel that's set aside
   | list(ListOptions)                             // show the parcels, from the front of the line
-  | records                                       // show the parcels that have left, in that order
+  | records(RecordsOptions)                       // show the parcels that have left, in that order
 
 data AddOptions {
   attempts: Attempts = 3,  // how often each parcel may go out
@@ -45,6 +45,13 @@ data ListOptions {
   only: State?,  // show just the parcels in this state
 }
 
+data RecordsOptions {
+  parcel: Name?,        // show just the records with this label
+  verdict: Verdict?,    // show just the records with this verdict
+  after: LastSeen = 0,  // show just the records with higher numbers
+  times: Bool,          // add the moment when each parcel left
+}
+
 Options is cli.Cli { folder as "DIR", command as "COMMAND" }
 AckOptions is cli.Cli { verdict as "--verdict", note as "--note TEXT" }
 
@@ -53,11 +60,13 @@ ResolveOptions is cli.Cli {
 }
 
 ListOptions is cli.Cli { only as "--only" }
+RecordsOptions is cli.Cli { parcel as "--parcel LABEL", verdict as "--verdict" }
 
 type Name = Text
   where is_name(it), "can't be empty, begin or end with a space, or hold a control character"
 
 type Hold = Duration where it > 0s, "has to be longer than 0s"
+type LastSeen = Int where it >= 0, "has to be 0 or more"
 type Parcels = List<NewLabel> where it.size > 0
 
 // Only `add` is this strict, since a saved queue may have other labels that have to be taken out.
@@ -116,7 +125,7 @@ spec fn Command.asks_for(self, change: Change, turn: Store) -> Bool {
       Finding { verdict: options.verdict, note: options.note },
       options.by,
     )
-    :init | :list(_) | :records => false
+    :init | :list(_) | :records(_) => false
   }
 }
 
@@ -124,7 +133,7 @@ spec fn Command.asks_for(self, change: Change, turn: Store) -> Bool {
 fn run(folder: Path, command: Command) -> Text {
   // A command is one change, and it only succeeds once that's saved.
   claim Store.commit.calls.size <= 1
-  claim if succeeds and command is not :init | :list(_) | :records { Store.commit returned _ }
+  claim if succeeds and command is not :init | :list(_) | :records(_) { Store.commit returned _ }
 
   // It's the change that was asked for, in the folder that was named, all on one turn.
   claim store.open.calls.size <= 1
@@ -182,9 +191,10 @@ fn run(folder: Path, command: Command) -> Text {
       turn = store.open(folder)
       report.listing(turn.queue, options.only, turn.now)
     }
-    :records => {
+    :records(options) => {
       turn = store.open(folder)
-      report.records(turn.queue.ledger)
+      filter = Filter { parcel: options.parcel, verdict: options.verdict, after: options.after }
+      report.records(turn.queue.ledger, filter, options.times)
     }
   }
 }

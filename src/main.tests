@@ -169,6 +169,51 @@ test "a record has the verdict, note and name that were given" with scenarios {
   })
 }
 
+fn numbers_of_records(options: Str) -> Text {
+  output_of("records {options}").lines().map(line => line.cut('\t').0).join(" ")
+}
+
+test "a record is shown only if it matches all that's given" with scenarios {
+  with_queue(() => {
+    _ = output_of("add a b c d")
+    for _ in 0..4 { _ = output_of("claim ann") }
+    for ack in ["a 1 --verdict scrap", "b 2", "c 3 --verdict repair", "d 4 --verdict scrap"] {
+      _ = output_of("ack {ack}")
+    }
+
+    for (options, numbers) in [
+      ("--after 0", "1 2 3 4"),
+      ("--after 2", "3 4"),
+      ("--after 4", ""),
+      ("--after {Int.max_value()}", ""),
+      ("--parcel b", "2"),
+      ("--parcel B", ""),
+      ("--verdict scrap", "1 4"),
+      ("--verdict reject", ""),
+      ("--verdict scrap --after 1", "4"),
+      ("--verdict scrap --parcel b", ""),
+      ("--verdict scrap --parcel d --after 3 --times", "4"),
+      ("--verdict scrap --parcel d --after 4", ""),
+    ] {
+      expect numbers_of_records(options) == numbers
+    }
+  })
+}
+
+test "a record's time is that of its turn, written as a deadline is" with scenarios {
+  with_queue(() => {
+    _ = output_of("add a")
+    _ = output_of("claim ann")
+    earliest = Clock.now() + 1h
+    _ = run_after_waiting("ack a 1")
+    expect output_of("records --times").trim().cut_last('\t') is (fields, some(last))
+      and "{fields}\n" == output_of("records")
+      and time.parse(last) is some(left_at)
+      and last == "{left_at}"
+      and earliest <= left_at <= Clock.now()
+  })
+}
+
 test "a mistyped folder doesn't become a second queue" with scenarios {
   with_queue(() => {
     expect run_command("qq add a") == failure(4, "there's no queue in qq: make one with init")
@@ -296,6 +341,11 @@ test "a bad command line changes nothing" with scenarios {
       "resolve a --by ' sue'",
       "resolve a --by 'a\tb'",
       "list --only lost",
+      "records --after -1",
+      "records --after x",
+      "records --verdict -",
+      "records --parcel ''",
+      "records --parcel 'a\tb'",
     ] {
       expect run_command("q {arguments}").exit_code == 2
     }
@@ -388,6 +438,9 @@ test "saved labels with invisible characters can be taken out, but not added" wi
     expect output_of("release RMA-\u{200b}3 3") == "RMA-\u{200b}3\treleased\n"
     expect output_of("resolve RMA-\u{200b}3") == "RMA-\u{200b}3\tresolved\n"
     expect output_of("list") == "RMA-1\twaiting\t0/1\t-\t-\t-\n"
+
+    expect numbers_of_records("--parcel \u{feff}RMA-1") == "1"
+    expect numbers_of_records("--parcel RMA-1") == ""
   })
 }
 
@@ -400,8 +453,8 @@ test "a reader that goes away ends the tool with 141" with scenarios {
   })
 }
 
-// Replaces each deadline with its whole minutes since `start`. Commands take some milliseconds,
-// which the model doesn't count.
+// Replaces each deadline or time with its whole minutes since `start`. Commands take some
+// milliseconds, which the model doesn't count.
 fn with_minutes(output: Str, start: Moment) -> Text {
   lines = output.split('\n').map(line => {
     if line.cut_last('\t') is (fields, some(last)) and time.parse(last) is some(deadline) {
@@ -436,7 +489,7 @@ fn check_against_model(steps: [Step]) {
       }
     }
 
-    expect output_of("records") == expected.records()
+    expect with_minutes(output_of("records --times"), start) == expected.records()
     expect with_minutes(output_of("list"), start) == expected.listing(none)
     for state in ["waiting", "held", "set-aside"] {
       expect with_minutes(output_of("list --only {state}"), start) == expected.listing(state)

@@ -12,6 +12,9 @@ pub type Verdict = restock | repair | scrap | reject
 pub type Note = dented | wet
 pub data Remarks { verdict: Verdict? = none, note: Note? = none }
 
+pub type Number = Int where 0 <= it <= 4
+pub data Search { parcel: Parcel? = none, verdict: Verdict? = none, after: Number? = none }
+
 pub table Hold | minutes: Int {
   brief        | 5
   long         | 20
@@ -25,12 +28,21 @@ pub type Action =
   | ack(Parcel, Age, Remarks)
   | release(Parcel, Age)
   | resolve(Parcel, Remarks, Inspector?)
+  | records(Search)
 
 pub type Step = run(Action) | later | clock_set_back | power_cut
 
 pub data Handout { number: Int, inspector: Inspector, until: Int }
 pub data Entry { parcel: Parcel, allowed: Int, handouts: List<Handout> = [] }
-pub data Finished { number: Int, entry: Entry, how: Text, remarks: Remarks, who: Inspector? }
+
+pub data Finished {
+  number: Int,
+  entry: Entry,
+  how: Text,
+  remarks: Remarks,
+  who: Inspector?,
+  minute: Int,
+}
 
 pub data Model {
   line: List<Entry> = [],
@@ -70,7 +82,7 @@ fn Finished.line(self) -> Text {
     @remarks.note?.name else "-",
   ]
 
-  fields.join("\t") + "\n"
+  fields.join("\t")
 }
 
 fn option(name: Str, value: Str?) -> Text {
@@ -104,6 +116,11 @@ pub fn Model.run(edit self, action: Action) -> (Text, CommandResult) {
     :resolve(parcel, remarks, by) => {
       options = remarks.options() + option("by", by?.name)
       ("resolve {parcel.name}{options}", @resolve(parcel, remarks, by))
+    }
+    :records(search) => {
+      options = option("parcel", search.parcel?.name) + option("verdict", search.verdict?.name)
+      after = if search.after is some(number) { " --after {number}" } else { "" }
+      ("records{options}{after}", CommandResult { stdout: @search(search) })
     }
   }
 }
@@ -174,7 +191,7 @@ fn Model.resolve(edit self, parcel: Parcel, remarks: Remarks, by: Inspector?) ->
 fn Model.finish(edit self, position: Int, how: Text, remarks: Remarks, who: Inspector?) {
   entry = @line.remove(position)
   @departures += 1
-  @finished.push(Finished { number: @departures, entry, how, remarks, who })
+  @finished.push(Finished { number: @departures, entry, how, remarks, who, minute: @minute })
 }
 
 // What `list` prints, for one state or for all.
@@ -183,5 +200,15 @@ pub fn Model.listing(self, only: Str?) -> Text {
   shown.map(entry => entry.line(@minute)).join("")
 }
 
-// What `records` prints.
-pub fn Model.records(self) -> Text { @finished.map(record => record.line()).join("") }
+fn Model.search(self, search: Search) -> Text {
+  var found = copy @finished
+  if search.parcel is some(parcel) { found.retain(record => record.entry.parcel == parcel) }
+  if search.verdict is some(verdict) { found.retain(record => record.remarks.verdict == verdict) }
+  if search.after is some(after) { found.retain(record => record.number > after) }
+  found.map(record => "{record.line()}\n").join("")
+}
+
+// What `records --times` prints, with each moment given as its minute.
+pub fn Model.records(self) -> Text {
+  @finished.map(record => "{record.line()}\t{record.minute}\n").join("")
+}

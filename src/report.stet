@@ -1,5 +1,5 @@
 // What the commands print: a line for each parcel, with tabs between its fields.
-import ./ledger { Ledger, Record }
+import ./ledger { Filter, Ledger, Record }
 import ./queue { Item, Queue, State }
 
 // The parcel, its state and its attempts, and then its latest delivery's number, inspector and
@@ -27,17 +27,22 @@ pub fn listing(listed: Queue, only: State?, now: Moment) -> Text {
   output
 }
 
-// The records in the order of their numbers.
-pub fn records(listed: Ledger) -> Text {
+// The records that match, in the order of their numbers.
+pub fn records(listed: Ledger, filter: Filter, shows_times: Bool) -> Text {
   var output = ""
-  for record in listed.records { output.add(record_line(record)) }
+  for record in listed.records {
+    if filter.matches(record) { output.add(record_line(record, shows_times)) }
+  }
+
   output
 }
 
-fn record_line(record: Record) -> Text {
+fn record_line(record: Record, shows_time: Bool) -> Text {
   what = "{record.parcel}\t{record.outcome.name}\t{record.finding.verdict?.name else "-"}"
   attempts = "{record.attempts}/{record.allowed_attempts}"
   delivery = if record.delivery is some(number) { "{number}" } else { "-" }
   who = record.who else "-"
-  "{record.number}\t{what}\t{attempts}\t{delivery}\t{who}\t{record.finding.note else "-"}\n"
+  note = record.finding.note else "-"
+  time = if shows_time { "\t{record.left_at}" } else { "" }
+  "{record.number}\t{what}\t{attempts}\t{delivery}\t{who}\t{note}{time}\n"
 }
