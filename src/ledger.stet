@@ -19,6 +19,10 @@ pub data Record {
   left_at: Moment,
 }
 
+pub spec fn Record.is_inspection_of(self, parcel: Str, delivery: Int) -> Bool {
+  @outcome == :inspected and @parcel == parcel and @delivery == delivery
+}
+
 // Which records to show.
 pub data Filter { parcel: Text?, verdict: Verdict?, after: Int }
 
@@ -40,6 +44,15 @@ pub Ledger is Bytes
 pub spec fn Ledger.is_unused(self) -> Bool { @records.is_empty() and @next_number == 1 }
 
 pub fn Ledger.new() -> Ledger { Ledger {} }
+
+// What was found at this delivery's inspection, or none if no record tells of one.
+pub fn Ledger.inspection(self, parcel: Str, delivery: Int) -> Finding? {
+  record = try @records.last_where(record => {
+    record.delivery == delivery and record.outcome == :inspected and record.parcel == parcel
+  })
+
+  record.finding
+}
 
 pub spec fn Ledger.gains(self, record: Record, later: Ledger) -> Bool {
   later.records == @records + [record] and later.next_number == @next_number + 1

@@ -103,6 +103,7 @@ table Exit       | code: u8 {
 }
 
 data NoneWaiting {}
+data InspectedDifferently {}
 
 // The change that a command stands for, on this turn.
 spec fn Command.asks_for(self, change: Change, turn: Store) -> Bool {
@@ -129,11 +130,21 @@ spec fn Command.asks_for(self, change: Change, turn: Store) -> Bool {
   }
 }
 
+// The command is an acknowledgment, and a record already says all that it does.
+spec fn Command.repeats(self, turn: Store) -> Bool {
+  self is :ack(parcel, delivery, options) and any record in turn.queue.ledger.records {
+    record.is_inspection_of(parcel, delivery)
+      and record.finding == Finding { verdict: options.verdict, note: options.note }
+  }
+}
+
 // Returns what to print. By then the turn is over, so a slow reader holds nobody up.
 fn run(folder: Path, command: Command) -> Text {
   // A command is one change, and it only succeeds once that's saved.
   claim Store.commit.calls.size <= 1
-  claim if succeeds and command is not :init | :list(_) | :records(_) { Store.commit returned _ }
+  claim if succeeds and command is not :init | :list(_) | :records(_) {
+    Store.commit returned _ or any store.open(_) returned turn { command.repeats(turn) }
+  }
 
   // It's the change that was asked for, in the folder that was named, all on one turn.
   claim store.open.calls.size <= 1
@@ -175,8 +186,7 @@ fn run(folder: Path, command: Command) -> Text {
     :claim(inspector, options) => claim_first(folder, inspector, options.hold)
     :ack(parcel, delivery, options) => {
       finding = Finding { verdict: options.verdict, note: options.note }
-      _ = store.open(folder).commit(:finish_inspected(parcel, delivery, finding))
-      "{parcel}\tinspected\n"
+      acknowledge(folder, parcel, delivery, finding)
     }
     :release(parcel, delivery) => {
       _ = store.open(folder).commit(:release(parcel, delivery))
@@ -217,6 +227,18 @@ fn claim_first(folder: Path, inspector: Name, hold: Hold) -> Text {
   parcel = turn.queue.first_waiting(now) else fail NoneWaiting {}
   committed = turn.commit(:deliver(parcel, inspector, now + hold))
   report.line(parcel, committed.items[parcel], now)
+}
+
+// A repeat saves nothing. It can still be trusted, since opening the store made its record durable.
+fn acknowledge(folder: Path, parcel: Name, delivery: Int, finding: Finding) -> Text {
+  turn = store.open(folder)
+  if turn.queue.ledger.inspection(parcel, delivery) is some(recorded) {
+    if recorded != finding { fail InspectedDifferently {} }
+    return "{parcel}\talready-inspected\n"
+  }
+
+  _ = turn.commit(:finish_inspected(parcel, delivery, finding))
+  "{parcel}\tinspected\n"
 }
 
 fn stop(exit: Exit, message: Str) -> u8 {
@@ -268,6 +290,8 @@ fn main() -> u8 {
   output = run(options.folder.path(), options.command) catch e {
     return match e {
       queue.Refusal(refusal) => stop(:refused, "refused: the parcel {refusal.reason}")
+      InspectedDifferently(_) =>
+        stop(:refused, "refused: the parcel was already inspected, with another verdict or note")
       NoneWaiting(_) => stop(:none_waiting, "no parcel is waiting")
       journal.Missing(_) =>
         stop(:storage_failed, "there's no queue in {options.folder.text()}: make one with init")

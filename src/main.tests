@@ -95,7 +95,8 @@ test "a late acknowledgment is refused, and the newer delivery stands" with scen
     expect output_of("list") == newer
 
     expect output_of("ack a 2") == "a\tinspected\n"
-    expect run_command("q ack a 2") == failure(1, "refused: the parcel isn't in the queue")
+    expect output_of("ack a 2") == "a\talready-inspected\n"
+    expect run_command("q ack a 1") == failure(1, "refused: the parcel isn't in the queue")
     expect output_of("list") == ""
   })
 }
@@ -166,6 +167,44 @@ test "a record has the verdict, note and name that were given" with scenarios {
       "1\ta\tinspected\t{verdict}\t1/1\t1\tann\técran\u{a0}cassé",
       "2\tb\tresolved\t{verdict}\t1/1\t2\tSue B\t-x",
     ]
+  })
+}
+
+test "a repeated acknowledgment has to say the same, and changes nothing" with scenarios {
+  with_queue(() => {
+    findings = ["", "--verdict scrap", "--verdict repair", "--note -", "--verdict scrap --note x"]
+    first = findings[each(0..findings.size)]
+    _ = output_of("add a")
+    _ = output_of("claim ann")
+    _ = output_of("ack a 1 {first}")
+    if each(false, true) {
+      _ = output_of("add a")
+      _ = output_of("claim bob")
+    }
+
+    head = read_file_bytes("q/head")
+    for second in findings {
+      expect run_command("q ack a 1 {second}")
+        == if second == first {
+          CommandResult { stdout: "a\talready-inspected\n" }
+        } else {
+          failure(1, "refused: the parcel was already inspected, with another verdict or note")
+        }
+    }
+
+    expect read_file_bytes("q/head") == head
+  })
+}
+
+test "nothing else that names a finished parcel counts as a repeat" with scenarios {
+  with_busy_queue(() => {
+    _ = output_of("resolve a")
+    _ = output_of("ack b 2")
+    for command in ["ack a 1", "ack a 2", "ack b 1", "resolve a", "resolve b", "release b 2"] {
+      expect run_command("q {command}") == failure(1, "refused: the parcel isn't in the queue")
+    }
+
+    expect numbers_of_records("") == "1 2"
   })
 }
 

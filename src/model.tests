@@ -154,6 +154,16 @@ fn Model.hand_out(edit self, inspector: Inspector, hold: Hold) -> CommandResult 
 }
 
 fn Model.acknowledge(edit self, parcel: Parcel, number: Int, remarks: Remarks) -> CommandResult {
+  for record in @finished {
+    if record.how != "inspected" or record.entry.parcel != parcel { continue }
+    if record.entry.last_handout().number != number { continue }
+    if record.remarks == remarks {
+      return CommandResult { stdout: "{parcel.name}\talready-inspected\n" }
+    }
+
+    return refused("was already inspected, with another verdict or note")
+  }
+
   position = @position_of(parcel) else return refused("isn't in the queue")
   if @line[position].handouts.last()?.number != number {
     return refused("has gone out again, or never had that delivery")
