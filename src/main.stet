@@ -24,6 +24,7 @@ type Command =
 
 data AddOptions {
   attempts: Attempts = 3,  // how often each parcel may go out
+  again: Bool,             // queue a parcel that has a record, as a new return
 }
 
 data ClaimOptions {
@@ -110,8 +111,9 @@ spec fn Command.asks_for(self, change: Change, turn: Store) -> Bool {
   match self {
     :add(parcels, options) => change is :add(added, attempts)
       and attempts == options.attempts
-      and added.size == parcels.size
-      and every position, parcel in parcels { added[position] == parcel }
+      and added == parcels
+        .map(parcel => Text(parcel))
+        .filter(label => options.again or not turn.queue.is_finished(label))
     :claim(inspector, options) => change is :deliver(parcel, holder, deadline)
       and turn.queue.is_first_waiting(parcel, turn.now)
       and holder == inspector
@@ -182,7 +184,7 @@ fn run(folder: Path, command: Command) -> Text {
       store.create(folder)
       ""
     }
-    :add(parcels, options) => add(folder, parcels, options.attempts)
+    :add(parcels, options) => add(folder, parcels, options)
     :claim(inspector, options) => claim_first(folder, inspector, options.hold)
     :ack(parcel, delivery, options) => {
       finding = Finding { verdict: options.verdict, note: options.note }
@@ -209,15 +211,22 @@ fn run(folder: Path, command: Command) -> Text {
   }
 }
 
-fn add(folder: Path, parcels: [NewLabel], attempts: Attempts) -> Text {
+fn add(folder: Path, parcels: [NewLabel], options: AddOptions) -> Text {
+  labels = parcels.map(parcel => Text(parcel))
   turn = store.open(folder)
+  skipped = if options.again { Set<Text>() } else { turn.queue.finished_among(labels) }
   var output = "", seen = Set<Text>()
-  for parcel in parcels {
-    is_new = seen.add(parcel) and not turn.queue.items.has(parcel)
-    output.add("{parcel}\t{if is_new { "added" } else { "already-queued" }}\n")
+  for label in labels {
+    if skipped.has(label) {
+      output.add("{label}\talready-finished\n")
+      continue
+    }
+
+    is_new = seen.add(label) and not turn.queue.items.has(label)
+    output.add("{label}\t{if is_new { "added" } else { "already-queued" }}\n")
   }
 
-  _ = turn.commit(:add(parcels.map(parcel => Text(parcel)), attempts))
+  _ = turn.commit(:add(labels.filter(label => not skipped.has(label)), options.attempts))
   output
 }
 

@@ -114,7 +114,8 @@ test "a parcel that uses up its attempts goes to a supervisor" with scenarios {
       == failure(1, "refused: the parcel is set aside for a supervisor")
 
     expect output_of("resolve a") == "a\tresolved\n"
-    expect output_of("add a") == "a\tadded\n"
+    expect output_of("add a") == "a\talready-finished\n"
+    expect output_of("add a --again") == "a\tadded\n"
     expect without_deadline(output_of("claim bob")) == "a\theld\t1/3\t2\tbob"
   })
 }
@@ -178,7 +179,7 @@ test "a repeated acknowledgment has to say the same, and changes nothing" with s
     _ = output_of("claim ann")
     _ = output_of("ack a 1 {first}")
     if each(false, true) {
-      _ = output_of("add a")
+      _ = output_of("add a --again")
       _ = output_of("claim bob")
     }
 
@@ -205,6 +206,30 @@ test "nothing else that names a finished parcel counts as a repeat" with scenari
     }
 
     expect numbers_of_records("") == "1 2"
+  })
+}
+
+test "a finished parcel only goes back in line with --again" with scenarios {
+  with_queue(() => {
+    expect output_of("add RMA-1 RMA-2 --attempts 2") == "RMA-1\tadded\nRMA-2\tadded\n"
+    expect output_of("claim ann --hold 9999999d")
+      == "RMA-1\theld\t1/2\t1\tann\t+020237-04-25T10:45:03.423488Z\n"
+    ack = "ack RMA-1 1 --verdict scrap --note 'cracked screen'"
+    expect output_of(ack) == "RMA-1\tinspected\n"
+
+    expect output_of("add RMA-1 RMA-2 RMA-3")
+      == "RMA-1\talready-finished\nRMA-2\talready-queued\nRMA-3\tadded\n"
+    expect output_of("add RMA-1 RMA-1") == "RMA-1\talready-finished\n".repeat(2)
+    expect output_of("add RMA-1 RMA-2 --again") == "RMA-1\tadded\nRMA-2\talready-queued\n"
+    expect output_of("add RMA-1") == "RMA-1\talready-queued\n"
+    expect output_of(ack) == "RMA-1\talready-inspected\n"
+
+    expect output_of("records") == "1\tRMA-1\tinspected\tscrap\t1/2\t1\tann\tcracked screen\n"
+    expect output_of("list").lines() == [
+      "RMA-2\twaiting\t0/2\t-\t-\t-",
+      "RMA-3\twaiting\t0/3\t-\t-\t-",
+      "RMA-1\twaiting\t0/3\t-\t-\t-",
+    ]
   })
 }
 
@@ -561,6 +586,7 @@ test "the commands agree with the model on a busy day" with scenarios {
     :run(:resolve(:c, Remarks {}, none)),
     :run(:resolve(:c, Remarks {}, none)),
     :run(:add([:c], 3)),
+    :run(:add_again([:c], 3)),
     :run(:ack(:a, 2, Remarks {})),
     :run(:ack(:a, 2, Remarks {})),
     :run(:init),

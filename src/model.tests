@@ -23,6 +23,7 @@ pub table Hold | minutes: Int {
 pub type Action =
   | init
   | add(Parcels, Attempts)
+  | add_again(Parcels, Attempts)
   | claim(Inspector, Hold)
   // Age 0 is the last delivery that anyone got, and 1 the one before it.
   | ack(Parcel, Age, Remarks)
@@ -99,9 +100,13 @@ fn refused(reason: Str) -> CommandResult { failure(1, "refused: the parcel {reas
 pub fn Model.run(edit self, action: Action) -> (Text, CommandResult) {
   match action {
     :init => ("init", CommandResult {})
-    :add(parcels, allowed) => {
+    :add(parcels, allowed) | :add_again(parcels, allowed) => {
+      again = action is :add_again(_, _)
       labels = parcels.map(parcel => parcel.name).join(" ")
-      ("add {labels} --attempts {allowed}", @add(parcels, allowed))
+      (
+        "add {labels} --attempts {allowed}{if again { " --again" } else { "" }}",
+        @add(parcels, allowed, again),
+      )
     }
     :claim(inspector, hold) =>
       ("claim {inspector.name} --hold {hold.minutes}m", @hand_out(inspector, hold))
@@ -129,14 +134,16 @@ fn Model.position_of(self, parcel: Parcel) -> Int? {
   @line.find_where(entry => entry.parcel == parcel)
 }
 
-fn Model.add(edit self, parcels: [Parcel], allowed: Int) -> CommandResult {
+fn Model.add(edit self, parcels: [Parcel], allowed: Int, again: Bool) -> CommandResult {
   var stdout = ""
   for parcel in parcels {
-    if @position_of(parcel) is none {
+    if @position_of(parcel) is not none {
+      stdout.add("{parcel.name}\talready-queued\n")
+    } else if not again and @finished.any(record => record.entry.parcel == parcel) {
+      stdout.add("{parcel.name}\talready-finished\n")
+    } else {
       @line.push(Entry { parcel, allowed })
       stdout.add("{parcel.name}\tadded\n")
-    } else {
-      stdout.add("{parcel.name}\talready-queued\n")
     }
   }
 

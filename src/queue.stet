@@ -119,6 +119,22 @@ pub fn Queue.first_waiting(self, now: Moment) -> Text? {
   parcel
 }
 
+// It has a record, and isn't in the queue again.
+pub spec fn Queue.is_finished(self, parcel: Text) -> Bool {
+  not @items.has(parcel) and any record in @ledger.records { record.parcel == parcel }
+}
+
+// Goes through the records just once, however many parcels are named.
+pub fn Queue.finished_among(self, parcels: [Text]) -> Set<Text> {
+  named = Set.of(parcels)
+  var finished = Set<Text>()
+  for record in @ledger.records {
+    if named.has(record.parcel) and not @items.has(record.parcel) { finished.add(record.parcel) }
+  }
+
+  finished
+}
+
 // The delivery has been given out, and isn't this parcel's latest.
 pub spec fn Queue.is_stale(self, parcel: Text, delivery: Int) -> Bool {
   delivery < @next_delivery and @items.get(parcel)?.latest_delivery?.number != delivery

@@ -113,7 +113,7 @@ fn Store.compact(edit self) {
 
 fn entries_in(change: Change) -> Int {
   match change {
-    :add(parcels, _) => parcels.size
+    :add(parcels, _) => max(parcels.size, 1)  // One that skipped every label still takes up room.
     :deliver(_, _, _) | :finish_inspected(_, _, _) | :finish_resolved(_, _, _) | :release(_, _) => 1
     :old_acknowledge(_, _) | :old_resolve(_) => 1
   }

@@ -59,3 +59,9 @@ test "the files stay small as parcels pass through, and compacting loses nothing
     expect Fs.files.values().sum(file => file.size) < 8000 + 100 * records
   }
 }
+
+test "the files stay small when adds have nothing left to add" {
+  create("q")
+  for _ in 0..600 { _ = commit(:add([], 1)) }
+  expect Fs.files.values().sum(file => file.size) < 3000
+}
