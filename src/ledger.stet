@@ -65,3 +65,17 @@ pub fn Ledger.add(edit self, take record: Record) {
   @records.push(record)
   @next_number += 1
 }
+
+pub spec fn Ledger.loses(self, last: Int, later: Ledger) -> Bool {
+  later.next_number == @next_number
+    and later.records == @records.last_items(max(@next_number - 1 - last, 0))
+}
+
+// Removes the records that are numbered `last` or lower.
+pub fn Ledger.forget(edit self, last: Int) {
+  proved require 1 <= last < @next_number
+  claim (old self).loses(last, self)
+
+  first = @next_number - @records.size
+  if last >= first { @records.remove_range(0, last - first + 1) }
+}

@@ -21,6 +21,7 @@ type Command =
   | resolve(parcel: Name, ResolveOptions)         // take out a parcel that's set aside
   | list(ListOptions)                             // show the parcels, from the front of the line
   | records(RecordsOptions)                       // show the parcels that have left, in that order
+  | forget(last: RecordNumber)                    // remove the records up to this number
 
 data AddOptions {
   attempts: Attempts = 3,  // how often each parcel may go out
@@ -68,6 +69,7 @@ type Name = Text
 
 type Hold = Duration where it > 0s, "has to be longer than 0s"
 type LastSeen = Int where it >= 0, "has to be 0 or more"
+type RecordNumber = Int where it >= 1, "has to be at least 1"
 type Parcels = List<NewLabel> where it.size > 0
 
 // Only `add` is this strict, since a saved queue may have other labels that have to be taken out.
@@ -128,6 +130,7 @@ spec fn Command.asks_for(self, change: Change, turn: Store) -> Bool {
       Finding { verdict: options.verdict, note: options.note },
       options.by,
     )
+    :forget(last) => change == :forget(last)
     :init | :list(_) | :records(_) => false
   }
 }
@@ -175,7 +178,7 @@ fn run(folder: Path, command: Command) -> Text {
 
   // Only the rules refuse a change, and they never refuse `add` or `claim`.
   claim if fails queue.Refusal(_) {
-    command is :ack(_, _, _) | :release(_, _) | :resolve(_, _)
+    command is :ack(_, _, _) | :release(_, _) | :resolve(_, _) | :forget(_)
       and any Store.commit(turn, change) failed _ { not turn.queue.allows(change, turn.now) }
   }
 
@@ -208,6 +211,7 @@ fn run(folder: Path, command: Command) -> Text {
       filter = Filter { parcel: options.parcel, verdict: options.verdict, after: options.after }
       report.records(turn.queue.ledger, filter, options.times)
     }
+    :forget(last) => forget(folder, last)
   }
 }
 
@@ -248,6 +252,13 @@ fn acknowledge(folder: Path, parcel: Name, delivery: Int, finding: Finding) -> T
 
   _ = turn.commit(:finish_inspected(parcel, delivery, finding))
   "{parcel}\tinspected\n"
+}
+
+fn forget(folder: Path, last: RecordNumber) -> Text {
+  turn = store.open(folder)
+  count = turn.queue.ledger.records.size
+  committed = turn.commit(:forget(last))
+  "forgot\t{count - committed.ledger.records.size}\n"
 }
 
 fn stop(exit: Exit, message: Str) -> u8 {
@@ -298,7 +309,7 @@ fn main() -> u8 {
 
   output = run(options.folder.path(), options.command) catch e {
     return match e {
-      queue.Refusal(refusal) => stop(:refused, "refused: the parcel {refusal.reason}")
+      queue.Refusal(refusal) => stop(:refused, "refused: {refusal.reason}")
       InspectedDifferently(_) =>
         stop(:refused, "refused: the parcel was already inspected, with another verdict or note")
       NoneWaiting(_) => stop(:none_waiting, "no parcel is waiting")

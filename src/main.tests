@@ -278,6 +278,32 @@ test "a record's time is that of its turn, written as a deadline is" with scenar
   })
 }
 
+test "forgotten records never existed, but their numbers aren't used again" with scenarios {
+  with_queue(() => {
+    no_such_record = failure(1, "refused: no record has had that number")
+    expect run_command("q forget 1") == no_such_record
+    for (label, delivery) in [("a", 1), ("b", 2), ("a", 3)] {
+      _ = output_of("add {label} --again")
+      _ = output_of("claim ann")
+      _ = output_of("ack {label} {delivery}")
+    }
+
+    expect run_command("q forget {each(4, Int.max_value())}") == no_such_record
+    expect output_of("forget 2") == "forgot\t2\n"
+    for last in [1, 2] { expect output_of("forget {last}") == "forgot\t0\n" }
+    expect output_of("records") == "3\ta\tinspected\t-\t1/3\t3\tann\t-\n"
+    expect run_command("q ack a 1") == failure(1, "refused: the parcel isn't in the queue")
+    expect output_of("add a b") == "a\talready-finished\nb\tadded\n"
+
+    expect output_of("forget 3") == "forgot\t1\n"
+    power_loss()
+    expect output_of("forget 3") == "forgot\t0\n" and output_of("records") == ""
+    _ = output_of("claim bob")
+    _ = output_of("ack b 4")
+    expect numbers_of_records("--after 3") == "4"
+  })
+}
+
 test "a mistyped folder doesn't become a second queue" with scenarios {
   with_queue(() => {
     expect run_command("qq add a") == failure(4, "there's no queue in qq: make one with init")
@@ -405,6 +431,10 @@ test "a bad command line changes nothing" with scenarios {
       "resolve a --by ' sue'",
       "resolve a --by 'a\tb'",
       "list --only lost",
+      "forget",
+      "forget 0",
+      "forget -1",
+      "forget x",
       "records --after -1",
       "records --after x",
       "records --verdict -",

@@ -30,6 +30,7 @@ pub type Action =
   | release(Parcel, Age)
   | resolve(Parcel, Remarks, Inspector?)
   | records(Search)
+  | forget(Age)  // Age 0 is the number that the next record will get, and 1 the last one's.
 
 pub type Step = run(Action) | later | clock_set_back | power_cut
 
@@ -127,6 +128,10 @@ pub fn Model.run(edit self, action: Action) -> (Text, CommandResult) {
       after = if search.after is some(number) { " --after {number}" } else { "" }
       ("records{options}{after}", CommandResult { stdout: @search(search) })
     }
+    :forget(age) => {
+      last = max(@departures + 1 - age, 1)
+      ("forget {last}", @forget(last))
+    }
   }
 }
 
@@ -209,6 +214,14 @@ fn Model.finish(edit self, position: Int, how: Text, remarks: Remarks, who: Insp
   entry = @line.remove(position)
   @departures += 1
   @finished.push(Finished { number: @departures, entry, how, remarks, who, minute: @minute })
+}
+
+fn Model.forget(edit self, last: Int) -> CommandResult {
+  if last > @departures { return failure(1, "refused: no record has had that number") }
+
+  count = @finished.count(record => record.number <= last)
+  @finished.retain(record => record.number > last)
+  CommandResult { stdout: "forgot\t{count}\n" }
 }
 
 // What `list` prints, for one state or for all.

@@ -67,6 +67,7 @@ pub type Change =
   | finish_inspected(parcel: Text, delivery: Int, finding: Finding)
   | finish_resolved(parcel: Text, finding: Finding, by: Text?)
   | release(parcel: Text, delivery: Int)
+  | forget(last: Int)
   // Only logs from before records were kept have these two. They take a parcel out and make none.
   | old_acknowledge(parcel: Text, delivery: Int)
   | old_resolve(parcel: Text)
@@ -77,12 +78,13 @@ pub Change is Bytes {
 }
 
 pub table Refusal     | reason: Str {
-  not_in_queue        | "isn't in the queue"
-  not_waiting         | "isn't waiting"
-  not_latest_delivery | "has gone out again, or never had that delivery"
-  set_aside           | "is set aside for a supervisor"
-  not_set_aside       | "isn't set aside"
-  not_held            | "isn't held"
+  not_in_queue        | "the parcel isn't in the queue"
+  not_waiting         | "the parcel isn't waiting"
+  not_latest_delivery | "the parcel has gone out again, or never had that delivery"
+  set_aside           | "the parcel is set aside for a supervisor"
+  not_set_aside       | "the parcel isn't set aside"
+  not_held            | "the parcel isn't held"
+  no_such_record      | "no record has had that number"
 }
 
 // The parcel is waiting, and none that's waiting is ahead of it.
@@ -153,6 +155,7 @@ pub spec fn Queue.allows(self, change: Change, now: Moment) -> Bool {
     :release(parcel, number) => @items.get(parcel) is some(item)
       and item.latest_delivery?.number == number
       and item.state(now) == :held
+    :forget(last) => 1 <= last < @ledger.next_number
   }
 }
 
@@ -200,6 +203,9 @@ spec fn Queue.line_becomes(self, change: Change, now: Moment, later: Queue) -> B
       and later.next_delivery == @next_delivery
       and @items.get(parcel) is some(was)
       and later.items.get(parcel) == was.ended_at(now)
+    :forget(_) => later.items == @items
+      and later.next_place == @next_place
+      and later.next_delivery == @next_delivery
   }
 }
 
@@ -235,6 +241,7 @@ spec fn Queue.ledger_becomes(self, change: Change, now: Moment, later: Ledger) -
         },
         later,
       )
+    :forget(last) => @ledger.loses(last, later)
     :add(_, _) | :deliver(_, _, _) | :release(_, _) | :old_acknowledge(_, _) | :old_resolve(_) =>
       later == @ledger
   }
@@ -313,10 +320,10 @@ pub fn Queue.apply(edit self, change: Change, now: Moment) {
   claim succeeds == (old self).allows(change, now)
   claim if fails { identical(self, old self) } else { (old self).becomes(change, now, self) }
 
-  // A change leaves alone every parcel in the queue but the one that it names. Adding names none.
+  // A change leaves alone every parcel in the queue but the one that it names, if any.
   claim every parcel, item in old @items {
     @items.get(parcel) == item or match change {
-      :add(_, _) => false
+      :add(_, _) | :forget(_) => false
       :deliver(named, _, _) | :release(named, _) => named == parcel
       :finish_inspected(named, _, _) | :finish_resolved(named, _, _) => named == parcel
       :old_acknowledge(named, _) | :old_resolve(named) => named == parcel
@@ -421,6 +428,7 @@ pub fn Queue.apply(edit self, change: Change, now: Moment) {
       @record(parcel, item, :resolved, finding, by, now)
     }
     :release(parcel, delivery) => @release(parcel, delivery, now)
+    :forget(last) => @forget(last)
     :old_acknowledge(parcel, delivery) => _ = @acknowledge(parcel, delivery, now)
     :old_resolve(parcel) => _ = @resolve(parcel, now)
   }
@@ -504,4 +512,10 @@ fn Queue.release(edit self, parcel: Str, delivery: Int, now: Moment) {
   if item.state(now) != :held { fail Refusal.not_held }
 
   item.latest_delivery = Delivery { ..latest, deadline: now }
+}
+
+fn Queue.forget(edit self, last: Int) {
+  if not (1 <= last < @ledger.next_number) { fail Refusal.no_such_record }
+
+  @ledger.forget(last)
 }

@@ -91,7 +91,9 @@ pub fn Store.commit(take self, change: Change) -> Queue {
   proof change_restores(old @queue, record, change, @now, @queue)
   @journal.append(record)
 
-  if @entries + entries_in(change) > 2 * snapshot_entries(@queue) + spare_entries { @compact() }
+  // Replaying a `forget` moves every record that's left, so those mustn't pile up in the log.
+  is_mostly_history = @entries + entries_in(change) > 2 * snapshot_entries(@queue) + spare_entries
+  if is_mostly_history or change is :forget(_) { @compact() }
   take @queue
 }
 
@@ -115,7 +117,7 @@ fn entries_in(change: Change) -> Int {
   match change {
     :add(parcels, _) => max(parcels.size, 1)  // One that skipped every label still takes up room.
     :deliver(_, _, _) | :finish_inspected(_, _, _) | :finish_resolved(_, _, _) | :release(_, _) => 1
-    :old_acknowledge(_, _) | :old_resolve(_) => 1
+    :forget(_) | :old_acknowledge(_, _) | :old_resolve(_) => 1
   }
 }
 

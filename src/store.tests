@@ -40,6 +40,7 @@ test "a record that makes no sense is damage, even with a good checksum" {
 }
 
 test "the files stay small as parcels pass through, and compacting loses nothing" {
+  forgets = each(false, true)
   create("q")
   deadline = Clock.now() + 1h
   _ = commit(:add(["held", "waiting"], 2))
@@ -55,7 +56,8 @@ test "the files stay small as parcels pass through, and compacting loses nothing
       expect open("q").queue == committed
     }
 
-    records = delivery - 1
+    if forgets { expect commit(:forget(delivery - 1)) == open("q").queue }
+    records = if forgets { 0 } else { delivery - 1 }
     expect Fs.files.values().sum(file => file.size) < 8000 + 100 * records
   }
 }
