@@ -1,5 +1,6 @@
 import codec
 import file_details
+import random
 import server/scenarios {
   CommandResult, check_all_or_nothing, check_concurrent, main_host, move_clock, power_loss,
   read_file, read_file_bytes, remove_file, run_command, set_disk_fault, start_command, write_file,
@@ -502,6 +503,29 @@ test "parcels that left before records were kept have none" with scenarios {
   })
 }
 
+// Files from when records were new. The first was forgotten, the next is in a snapshot, and the
+// others are in changes.
+const recording_head = "0400725683006e87abfcfac0e9ca1b2e7a38a818db"
+
+const recording_log: List<Text> = [
+  "c12ea184f609391cadc5f0f264416484731b614d5c692afa0183894b766b0e711f0000000000000008044364616e01",
+  "04416384731b614d5c692afa0183894b766b0e711f000000000000000803436361740103050582b6925fe9a1097b00",
+  "731bc21c5c69766b088130b8b1b890c343626f62011eeff0e78c6164060102c0077882d68ba79dc0e6224664656e74",
+  "656441620203c22073c248be4163031e641fe88c616406c22073c33af6416382d68ba79dc0f24fe0437375651ede30",
+  "e88c616406c22073c3c33141640482d68ba79dc0e01de01e2440e88c616406",
+]
+
+test "records that are already on someone's disk read as they did" with scenarios {
+  scenarios.run(main, autostart: false, () => {
+    write_saved_queue(recording_head, recording_log)
+    expect output_of("records --times").lines() == [
+      "2\tb\tinspected\trepair\t1/1\t2\tbob\tdented\t2027-01-06T07:19:58.879983Z",
+      "3\tc\tresolved\treject\t1/1\t3\tsue\t-\t2027-01-06T07:19:58.896350Z",
+      "4\td\tinspected\trestock\t1/1\t4\tdan\t-\t2027-01-06T07:19:58.900260Z",
+    ]
+  })
+}
+
 // Files from when `add` took invisible characters. The first two labels are in a snapshot, and the
 // others in a change.
 const lax_head = "ba9ca04083006e87abfcfac0e9ca1ba6983073186a"
@@ -653,6 +677,33 @@ test "the commands agree with the model on a day of releases" with scenarios {
   ]))
 }
 
+// Steps in about the mix that keeps parcels moving, so that records pile up and logs are compacted.
+fn likely_step(edit rng: random.Rng) -> Step {
+  parcel = model.Parcel.all[rng.below(3)]
+  verdict: model.Verdict? = if rng.chance(0.5) { :scrap } else { none }
+  remarks = Remarks { verdict, note: if rng.chance(0.2) { :wet } else { none } }
+  match rng.below(20) {
+    0..=1 => :run(:add([parcel, :a], 2))
+    2..=4 => :run(:add_again([parcel], 1))
+    5..=7 => :run(:claim(:ann, :long))
+    8 => :run(:claim(:bob, :brief))
+    9..=13 => :run(:ack(parcel, rng.below(2), remarks))
+    14 => :run(:release(parcel, 0))
+    15 => :run(:resolve(parcel, remarks, :bob))
+    16 => :run(:records(model.Search { parcel, verdict, after: rng.below(5) }))
+    17 => :run(:forget(rng.below(4)))
+    18 => :later
+    else => if rng.chance(0.5) { :clock_set_back } else { :power_cut }
+  }
+}
+
+test "the commands agree with the model over a long day" with scenarios {
+  set_time_limit(120s)
+  var rng = random.new(each(1, 2, 3))
+  steps = List.filled_by(400, _ => likely_step(edit rng))
+  with_queue(() => check_against_model(steps))
+}
+
 // Parcel a is set aside, b is held under delivery 2, and c is waiting.
 fn with_busy_queue(scene: fn()) {
   with_queue(() => {
@@ -664,6 +715,9 @@ fn with_busy_queue(scene: fn()) {
     scene()
   })
 }
+
+const queue_files: List<Text> = ["q/head", "q/log.a", "q/log.b"]
+const whole_state: List<Text> = ["q list", "q records"]
 
 table Action | arguments: Str {
   init       | "q init"
@@ -677,16 +731,65 @@ table Action | arguments: Str {
 
 test "whatever fails, a command happens completely or not at all" with scenarios {
   set_time_limit(120s)
-  with_busy_queue(() => check_all_or_nothing(each(Action.all).arguments, reads: ["q list"]))
+  with_busy_queue(() => check_all_or_nothing(each(Action.all).arguments, reads: whole_state))
 }
 
 test "whatever fails, a queue is made completely or not at all" with scenarios {
-  scenarios.run(main, autostart: false, () => check_all_or_nothing("q init", reads: ["q list"]))
+  scenarios.run(main, autostart: false, () => check_all_or_nothing("q init", reads: whole_state))
 }
 
 test "two commands at once act as if one ran after the other" with scenarios {
   with_busy_queue(() => {
-    check_concurrent(each(Action.all).arguments, each(Action.all).arguments, reads: ["q list"])
+    check_concurrent(each(Action.all).arguments, each(Action.all).arguments, reads: whole_state)
+  })
+}
+
+// The busy queue, once a has been resolved as record 1.
+fn with_record(scene: fn()) {
+  with_busy_queue(() => {
+    _ = output_of("resolve a --verdict reject --by sue")
+    scene()
+  })
+}
+
+test "whatever fails, records are forgotten all together or not at all" with scenarios {
+  set_time_limit(120s)
+  with_record(() => {
+    _ = output_of("ack b 2")
+    _ = output_of("claim cat")
+    _ = output_of("ack c 3")
+    check_all_or_nothing("q forget 2", reads: whole_state, ignored_files: queue_files)
+  })
+}
+
+test "commands that make, use and forget records at once act as if in turn" with scenarios {
+  set_time_limit(120s)
+  with_record(() => {
+    first = each("ack b 2 --verdict scrap", "add a b", "forget 1")
+    second = each("ack b 2 --verdict scrap", "ack b 2", "add a b --again", "forget 2", "records")
+    check_concurrent("q {first}", "q {second}", reads: whole_state)
+  })
+}
+
+test "whatever failed before, a record that the desk has seen keeps its number" with scenarios {
+  set_time_limit(120s)
+  with_busy_queue(() => {
+    _ = simulate(() => run_command("q ack b 2 --verdict scrap"))
+    seen = output_of("records")
+    power_loss()
+    _ = output_of("resolve a")
+    expect seen + output_of("records --after {seen.lines().size}") == output_of("records")
+    expect output_of("list").starts_with("b\t") == seen.is_empty()
+  })
+}
+
+test "whatever failed before, an acknowledgment that's run again leaves one record" with scenarios {
+  set_time_limit(120s)
+  with_busy_queue(() => {
+    _ = simulate(() => run_command("q ack b 2 --verdict scrap"))
+    _ = output_of("ack b 2 --verdict scrap")
+    power_loss()
+    expect output_of("records") == "1\tb\tinspected\tscrap\t1/3\t2\tbob\t-\n"
   })
 }
 
@@ -828,14 +931,12 @@ fn with_long_log(scene: fn()) {
 test "whatever fails during a compaction, the change is whole and nothing is lost" with scenarios {
   with_long_log(() => {
     command = each("q claim cat --hold 24h", "q ack b 2", "q release b 2")
-    check_all_or_nothing(command, reads: ["q list"], ignored_files: [
-      "q/head", "q/log.a", "q/log.b",
-    ])
+    check_all_or_nothing(command, reads: whole_state, ignored_files: queue_files)
   })
 }
 
 test "other commands wait for a compaction" with scenarios {
-  with_long_log(() => check_concurrent("q ack b 2", each(Action.all).arguments, reads: ["q list"]))
+  with_long_log(() => check_concurrent("q ack b 2", each(Action.all).arguments, reads: whole_state))
 }
 
 test "a compaction that fails is only a warning" with scenarios {

@@ -1,5 +1,8 @@
 #!/usr/bin/env python3
-"""Four inspectors empty a real queue at once, while their commands are killed at random."""
+"""Four inspectors empty a real queue at once, while the refund desk polls its records.
+
+Their commands are killed at random.
+"""
 import os
 import random
 import signal
@@ -39,8 +42,13 @@ def inspect(name):
             continue
         parcel, _, _, delivery, _, _ = line.split("\t")
         claimed.append((parcel, line))
-        code, _ = run_at_risk("ack", parcel, delivery)
+        code, _ = run_at_risk("ack", parcel, delivery, "--note", f"seen by {name}")
         (in_doubt if code is None else acknowledged).add(parcel)
+
+
+def poll():
+    last = polled[-1].split("\t")[0] if polled else "0"
+    polled.extend(output_of("records", "--after", last).splitlines())
 
 
 output_of("init")
@@ -48,9 +56,14 @@ started = time.monotonic()
 output_of("add", *PARCELS)
 usual_seconds = 2 * (time.monotonic() - started)
 
-claimed, acknowledged, in_doubt = [], set(), set()
+claimed, polled, acknowledged, in_doubt = [], [], set(), set()
 with ThreadPoolExecutor(4) as pool:
-    list(pool.map(inspect, ["ann", "bob", "cat", "dan"]))
+    inspectors = [pool.submit(inspect, name) for name in ["ann", "bob", "cat", "dan"]]
+    while not all(inspector.done() for inspector in inspectors):
+        poll()
+    for inspector in inspectors:
+        inspector.result()
+poll()
 
 lines = dict(claimed)
 assert len(lines) == len(claimed), "a parcel went to two inspectors"
@@ -63,5 +76,12 @@ for parcel in PARCELS:
         assert left.get(parcel) in (None, lines[parcel]), f"{parcel}'s delivery changed"
     else:  # Its claim was killed after saving and before printing.
         assert left[parcel].split("\t")[1:3] == ["held", "1/3"], left[parcel]
+
+assert polled == output_of("records").splitlines(), "the desk didn't see each record once"
+recorded = [record.split("\t")[1] for record in polled]
+assert sorted([*recorded, *left]) == sorted(PARCELS), "a parcel has no record, or one too many"
+for number, (parcel, record) in enumerate(zip(recorded, polled), 1):
+    _, _, _, delivery, name, _ = lines[parcel].split("\t")
+    assert record == f"{number}\t{parcel}\tinspected\t-\t1/3\t{delivery}\t{name}\tseen by {name}"
 
 print(f"{len(acknowledged)} acknowledged, {len(in_doubt)} in doubt, {len(left)} left")
