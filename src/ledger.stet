@@ -47,11 +47,24 @@ pub fn Ledger.new() -> Ledger { Ledger {} }
 
 // What was found at this delivery's inspection, or none if no record tells of one.
 pub fn Ledger.inspection(self, parcel: Str, delivery: Int) -> Finding? {
+  claim (result is none)
+    == every record in @records { not record.is_inspection_of(parcel, delivery) }
+  claim if result is some(finding) {
+    any record in @records {
+      record.is_inspection_of(parcel, delivery) and record.finding == finding
+    }
+  }
+
   record = try @records.last_where(record => {
     record.delivery == delivery and record.outcome == :inspected and record.parcel == parcel
   })
 
   record.finding
+}
+
+// The record with this number, if it's been made and isn't forgotten.
+pub spec fn Ledger.numbered(self, number: Int) -> Record? {
+  @records.get(number - (@next_number - @records.size))
 }
 
 pub spec fn Ledger.gains(self, record: Record, later: Ledger) -> Bool {

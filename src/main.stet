@@ -176,6 +176,22 @@ fn run(folder: Path, command: Command) -> Text {
     }
   }
 
+  // An acknowledgment that has a record changes nothing. It's refused only if it differs from that.
+  claim before Store.commit(turn, change) {
+    if change is :finish_inspected(parcel, delivery, _) {
+      every record in turn.queue.ledger.records { not record.is_inspection_of(parcel, delivery) }
+    }
+  }
+
+  claim if fails InspectedDifferently(_) {
+    command is :ack(parcel, delivery, options) and any store.open(_) returned turn {
+      any record in turn.queue.ledger.records {
+        record.is_inspection_of(parcel, delivery)
+          and record.finding != Finding { verdict: options.verdict, note: options.note }
+      }
+    }
+  }
+
   // Only the rules refuse a change, and they never refuse `add` or `claim`.
   claim if fails queue.Refusal(_) {
     command is :ack(_, _, _) | :release(_, _) | :resolve(_, _) | :forget(_)
@@ -267,6 +283,9 @@ fn stop(exit: Exit, message: Str) -> u8 {
 
 // No command reaches the files in any other way.
 claim never uses files except [store.create, store.open, Store.commit]
+
+// No command takes a parcel out without a record.
+claim before Store.commit(_, change) { not change.is_from_old_log() }
 
 // No command brings in a label that passes for another through a character that can't be seen.
 claim before Store.commit(_, change) {

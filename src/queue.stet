@@ -56,7 +56,7 @@ pub spec fn Queue.is_unused(self) -> Bool {
 }
 
 pub fn Queue.new() -> Queue {
-  claim result.is_unused() and result.has_distinct_places()
+  claim result.is_unused() and result.has_distinct_places() and result.has_only_stale_records()
 
   Queue {}
 }
@@ -75,6 +75,10 @@ pub type Change =
 pub Change is Bytes {
   old_acknowledge as "acknowledge"
   old_resolve as "resolve"
+}
+
+pub spec fn Change.is_from_old_log(self) -> Bool {
+  self is :old_acknowledge(_, _) | :old_resolve(_)
 }
 
 pub table Refusal     | reason: Str {
@@ -128,6 +132,8 @@ pub spec fn Queue.is_finished(self, parcel: Text) -> Bool {
 
 // Goes through the records just once, however many parcels are named.
 pub fn Queue.finished_among(self, parcels: [Text]) -> Set<Text> {
+  claim every parcel in parcels { result.has(parcel) == @is_finished(parcel) }
+
   named = Set.of(parcels)
   var finished = Set<Text>()
   for record in @ledger.records {
@@ -140,6 +146,13 @@ pub fn Queue.finished_among(self, parcels: [Text]) -> Set<Text> {
 // The delivery has been given out, and isn't this parcel's latest.
 pub spec fn Queue.is_stale(self, parcel: Text, delivery: Int) -> Bool {
   delivery < @next_delivery and @items.get(parcel)?.latest_delivery?.number != delivery
+}
+
+// No record names a delivery that can still be acknowledged, so none is mistaken for a repeat.
+pub spec fn Queue.has_only_stale_records(self) -> Bool {
+  every record in @ledger.records {
+    if record.delivery is some(number) { @is_stale(record.parcel, number) }
+  }
 }
 
 pub spec fn Queue.allows(self, change: Change, now: Moment) -> Bool {
@@ -415,6 +428,35 @@ pub fn Queue.apply(edit self, change: Change, now: Moment) {
       | :release(parcel, number) {
     if (old self).is_stale(parcel, number) { fails }
   }
+
+  // Each parcel that leaves gets the next number, and no other record is made with it.
+  claim every parcel, _ in old @items {
+    if not @items.has(parcel) and not change.is_from_old_log() {
+      @ledger.next_number == (old @ledger).next_number + 1
+        and @ledger.numbered((old @ledger).next_number) is some(record)
+        and record.parcel == parcel
+    }
+  }
+
+  // Any record is one that was there before, or else tells of a parcel that has just left.
+  claim every record in @ledger.records {
+    (old @ledger).numbered(record.number) == record
+      or (record.number == (old @ledger).next_number
+        and (old @items).has(record.parcel)
+        and not @items.has(record.parcel))
+  }
+
+  // A record stays as it is until it's forgotten, and its number is never given out again.
+  claim @ledger.next_number >= (old @ledger).next_number
+  claim every record in (old @ledger).records {
+    if succeeds and change is :forget(last) and record.number <= last {
+      @ledger.numbered(record.number) is none
+    } else {
+      @ledger.numbered(record.number) == record
+    }
+  }
+
+  claim if (old self).has_only_stale_records() { @has_only_stale_records() }
 
   match change {
     :add(parcels, allowed_attempts) => @add(parcels, allowed_attempts)
