@@ -10,6 +10,8 @@ called `returnq` below.
     returnq returns list                            # or --only waiting, held or set-aside
     returnq returns ack RMA-1 1                     # the parcel, and its delivery's number
     returnq returns release RMA-1 1                 # or end that hold, with no inspection
+    returnq returns records                         # the parcels that have left
+    returnq returns forget 1                        # remove the records up to this number
 
 `claim` and `list` print a line for each parcel, with tabs between the fields: the parcel, its state,
 its attempts used and allowed, and its latest delivery's number, inspector and deadline.
@@ -34,13 +36,39 @@ delivery holds the parcel now.
 | 5 | Done, but the output was lost |
 | 141 | Done, but the output's reader had gone, as after `head`. There's no message |
 
-After a kill, run `init`, `add`, `ack`, `release` or `resolve` again. `add` skips parcels that are
-still in the queue. If the first run got through, `ack` and `resolve` say that the parcel isn't in
-the queue, and `release` says that it isn't held, or has since gone out again or left.
+After a kill, run any command but `claim` again. `add` skips parcels that are still in the queue,
+and without `--again` those that have a record. If the first run got through, `ack` prints
+`already-inspected`, `forget` counts 0, `resolve` says that the parcel isn't in the queue, and
+`release` says that it isn't held, or has since gone out again or left.
 A killed `claim` may have taken a parcel. `list` then shows it under the inspector's name, and its
 deadline passes as usual.
 
-In a script, put `--` before the labels. Otherwise one such as `-h` is read as an option.
+In a script, put `--` before the labels. Otherwise one such as `-h` is read as an option. Join
+an option's value to its name if it may begin with a dash, as in `--note=-dented` or `--parcel=-h`.
+
+## Records
+A parcel that leaves the queue gets a record, in that same change. `ack` and `resolve` take
+`--verdict` (`restock`, `repair`, `scrap` or `reject`) and `--note TEXT`, and `resolve` also takes
+`--by NAME`. All are optional. Parcels that left before records were kept have none.
+
+`records` prints them in the order of leaving, with tabs between the fields: the record's number,
+the label, how it left, the verdict, the attempts used and allowed, the latest delivery's number,
+who (that delivery's inspector, or the `--by` name) and the note. `--times` adds when it left.
+
+    1   RMA-1   inspected   scrap   1/2   1   ann   cracked screen
+    2   RMA-2   resolved    -       2/2   3   -     -
+
+`--parcel LABEL`, `--verdict VERDICT` and `--after N` narrow the list, and all that are given must
+match. To see each record once, poll with `--after` the last number that you got. Only use the
+output of a run that exits with 0, since another's last line may be cut short.
+
+- **A repeated `ack`** changes nothing. It prints `already-inspected` if its verdict and note are
+  the record's, and is refused otherwise.
+- **`add` skips a label that has a record** and isn't in the queue, and prints `already-finished`.
+  `add --again` queues it as a new return, and its records stay.
+- **`forget N`** removes the records numbered N or lower, and prints how many went. It doesn't know
+  what has been exported or polled. Their numbers aren't used again, but to `add` and `ack` they
+  never existed, so importing an old list of labels puts those parcels back in line.
 
 ## Labels
 `add` refuses a label that holds an invisible character (one that Unicode marks as default
@@ -57,22 +85,36 @@ different parcels, and can go to different inspectors.
 of its bytes count, and their CRC-32C. A change is synced to the log, and then takes effect when the
 head is replaced by a rename. Bytes past the head's size are half-written, and are ignored. Anything
 wrong before that is damage, which every command that reads the queue reports, and none repairs.
-When most of the log is history, a snapshot in the other log replaces it. A build from before
-`release` reports a log with a release in it as damaged, so update every copy of the program
-together.
+After a `forget`, or when most of the log is history, a snapshot in the other log replaces it.
+
+**Update every copy of the program together.** A build from before records reports a queue as
+damaged once this one has made a record or a snapshot in it. Until then it still takes parcels out,
+with no record.
 
 **Restoring older files isn't noticed,** whether it's just `head` or the whole folder. It drops the
-later changes, and their delivery numbers are used again. So a number that was given out before the
-restore may come to name someone else's delivery.
+later changes, and their delivery and record numbers are used again. So a number that was given out
+before the restore may come to name someone else's delivery, and whoever polls with `--after` misses
+the new records that have old numbers.
 
 To share a queue between accounts, let their group write the folder and its files, as with
 `chgrp -R inspectors returns && chmod -R g+w returns`. Later logs keep that.
 
 Each command locks the folder and reads the whole queue. With a million parcels, that takes 0.1 to
-0.4 s and 130 to 310 MB. The most is for listing them when they've all gone out.
+0.5 s and 130 to 310 MB. The most is for listing them when they've all gone out.
+
+The records are read too, even by `claim`, `release` and `list`, so `forget` those that you've
+exported. This is what a million take, each with a verdict and a two-word note, in a log of 60 to
+90 MB. The cost of any parcels in the queue comes on top.
+
+| Command | Time | Memory |
+|-|-|-|
+| `claim`, `ack`, `release`, `resolve`, `list`, or `records` with few matches | 0.3 to 0.4 s | 230 to 260 MB |
+| `add`, with up to 100,000 labels | 0.3 to 0.6 s | 230 to 270 MB |
+| `records`, printing them all | 0.5 to 0.6 s | 230 to 260 MB |
+| `forget`, or another command that writes a snapshot | 0.3 to 0.7 s | 230 to 260 MB |
 
 ## What's proved
-**The rules,** for every queue, change and time (src/queue.stet):
+**The rules,** for every queue, change and time (src/queue.stet and src/ledger.stet):
 - Until a delivery's deadline, nothing but its own acknowledgment or release changes or removes the
   parcel. So it can't go to a second inspector.
 - A release is accepted exactly when its delivery holds the parcel. It makes that deadline this
@@ -85,10 +127,20 @@ Each command locks the folder and reads the whole queue. With a million parcels,
   resolved after. The rules always accept both of those.
 - New parcels go behind those that were there, in the order that they were named. Nobody jumps the
   line, and no change makes two parcels share a place.
+- Each parcel that leaves gets one record, with the next number, its attempts and latest delivery,
+  the verdict, note and name, and that time. Nothing else makes a record. Only replaying a log from
+  before records takes a parcel out without one.
+- A record never changes, and its number is never given out again. `forget` removes exactly those
+  up to its number, and is accepted exactly when that number has been given out.
+- No record names a delivery that could still be acknowledged, so a first acknowledgment is never
+  taken for a repeat.
 
-**The commands** `add`, `claim`, `ack`, `release` and `resolve` (src/main.stet):
+**The commands** `add`, `claim`, `ack`, `release`, `resolve` and `forget` (src/main.stet):
 - Each commits the change that its parsed command line asks for, and no other. It's judged at a time
   that's read after the wait for the lock, and nothing goes to standard output until it's saved.
+- Without `--again`, `add` leaves out exactly the labels that have a record and aren't in the queue.
+- An `ack` with the label and delivery of an `inspected` record commits nothing. It only succeeds
+  if such a record has its verdict and note, and is only refused if such a record has others.
 - `claim` takes the first waiting parcel, for that inspector, until that time plus the hold, and
   prints the line for that same delivery. It only goes without if no parcel is waiting, or if the
   storage fails. How a line is written is only tested.
@@ -98,9 +150,9 @@ Each command locks the folder and reads the whole queue. With a million parcels,
   saved, or else that it was and the output was lost.
 
 **Saving** (src/store.stet and src/journal.stet):
-- Replay gives back the queue that was committed, with its deadlines, attempts and places. That
-  holds for an empty log, and each change and each snapshot keeps it so.
-- An append leaves alone the bytes that count, and syncs its record before the head counts it.
+- Replay gives back the queue that was committed, with its deadlines, attempts, places and records.
+  That holds for an empty log, and each change and each snapshot keeps it so.
+- An append leaves alone the bytes that count, and syncs its change before the head counts it.
 - A compaction never writes the log that's in use. It makes the new log durable before the head
   names it, and removes the old one only after that.
 - The head is saved durably, and reads back as it was saved. A log's bytes are only used if they
@@ -112,16 +164,18 @@ assume that the standard library keeps its claims, and that memory doesn't run o
 
 ## What's checked as it runs
 The checksums, that the rules accept each change in the log, and that a snapshot's attempts, places
-and delivery numbers are in range. A failure of any is reported as damage. That a snapshot's places
-are distinct isn't checked: it follows from how the snapshot was made.
+and delivery numbers are in range and its records' numbers have no gap. A failure of any is reported
+as damage. That a snapshot's places are distinct, and that its records name no live delivery, isn't
+checked: it follows from how the snapshot was made.
 
 ## What's only tested
 - That this survives crashes. The real program runs on a simulated machine, with a kill, a power cut
   or a failing disk at each file operation, compaction included. A script also kills real processes.
 - That commands take turns, so the rules above hold for inspectors who act at the same moment.
+- That polling with `--after` shows each record once, through kills and power cuts.
 - That damage is noticed, that the files stay small and keep their mode and group, and that files
   already saved can still be read.
-- Reading the command line, what `add`, `ack`, `release` and `resolve` print, all of `list`, and
-  which message and exit code each failure gives. The commands' output and exit codes are compared
-  with a plain model's, with deadlines to the minute, on a simulated clock that the tests move both
-  ways.
+- Reading the command line, what `add`, `ack`, `release`, `resolve` and `forget` print, all of
+  `list` and `records`, and which message and exit code each failure gives. The commands' output and
+  exit codes are compared with a plain model's, with times to the minute, on a simulated clock that
+  the tests move both ways.
