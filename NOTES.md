@@ -1,5 +1,16 @@
 # Notes
 
+## Open questions
+- **Should `allow` work on a parcel that's held?** Its ticket makes the parcel waiting or set aside,
+  but rule 1 lets only the delivery's own acknowledgment or release touch it. So it's refused,
+  whatever N is. The supervisor can wait for the deadline, or `release` it, though another inspector
+  may then claim it first. The alternative is to loosen rule 1, so that the allowance changes and
+  the hold stays.
+- **Should `allow` take an N below the attempts already used?** The ticket lets N be lower, but a
+  parcel at `3/2` would have gone out more often than it's allowed to, against rule 3. So it's
+  refused. An N that equals the attempts used sets the parcel aside. The alternative is to loosen
+  rule 3, and show `3/2` in `list` and in the record.
+
 ## Rules that must always hold
 1. No parcel is ever held by two inspectors at once. Only its own delivery's acknowledgment or
    release touches a parcel that's held.
@@ -23,6 +34,8 @@
     all are forgotten, unless older files are restored.
 13. Records are numbered from 1 in the order of leaving, whatever the clock says. So if I poll with
     `--after` the last number that I saw, I see each record once.
+14. `allow` changes only that one parcel's allowance. It makes no record, and uses no delivery
+    number.
 
 ## Other rules
 - A parcel is known by its label, compared exactly. Adding one that's in the queue, in any state,
@@ -43,7 +56,8 @@
   warning, and their delivery and record numbers are used again.
 - Anyone who gives the parcel and its latest delivery's number can acknowledge or release it.
   Names aren't checked, and a record names the delivery's inspector, whoever ran `ack`.
-- A late acknowledgment counts while the parcel is waiting, and is refused once it's set aside.
+- A late acknowledgment counts while the parcel is waiting, and is refused while it's set aside. So
+  `allow` can make the latest delivery's count again, or stop it from counting.
 - An acknowledgment with the label and delivery of an `inspected` record changes nothing, even if
   the label is in the queue again. It prints `already-inspected` if the verdict and note are the
   same, and is refused otherwise. One that's left out matches only one that was left out, so a note
@@ -56,14 +70,17 @@
 - A release is refused with an acknowledgment's reason if the parcel isn't in the queue, or that
   isn't its latest delivery. Otherwise, if the deadline has passed, it's "the parcel isn't held", as
   for a repeated release.
+- `allow` is refused with the first of these that applies: "the parcel isn't in the queue", "the
+  parcel is held by an inspector", and "the parcel has already used more attempts than that".
 - Deadlines follow the machine's clock, and so does being set aside. If it's set back, a parcel
   whose deadline had passed is held by its latest inspector again, even one that was released or set
   aside. No earlier delivery comes back.
-- A parcel that's set aside stays in the queue until a supervisor takes it out with `resolve`. After
-  that it can be added afresh, with `--again`.
-- `add` and `resolve` mean whichever parcel has that label now. So an `add --again` that's run twice
-  brings back a parcel that was inspected in between, and a late `resolve` takes out a later return
-  with the same label, if that's set aside too.
+- A parcel stays set aside until a supervisor gives it more attempts with `allow`, or takes it out
+  with `resolve`. After `resolve` it can be added afresh, with `--again`, and then has the attempts
+  that this `add` gives it.
+- `add`, `allow` and `resolve` mean whichever parcel has that label now. So an `add --again` that's
+  run twice brings back a parcel that was inspected in between, and a late `resolve` takes out a
+  later return with the same label, if that's set aside too. Of two `allow`s, the later one stands.
 - A hold that would outlast the calendar ends at its last moment, in the year 20237.
 - If compacting fails, the command warns and still succeeds, since its change is saved.
 - The files keep the mode, group and ACL that their owner gives them. A new log takes those of the
