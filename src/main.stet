@@ -18,6 +18,7 @@ type Command =
   | claim(inspector: Name, ClaimOptions)          // take the first parcel that's waiting
   | ack(parcel: Name, delivery: Int, AckOptions)  // say that a parcel has been inspected
   | release(parcel: Name, delivery: Int)          // end a delivery's hold now, with no inspection
+  | allow(parcel: Name, n: Attempts)              // give a parcel N attempts, counting those used
   | resolve(parcel: Name, ResolveOptions)         // take out a parcel that's set aside
   | list(ListOptions)                             // show the parcels, from the front of the line
   | records(RecordsOptions)                       // show the parcels that have left, in that order
@@ -125,6 +126,7 @@ spec fn Command.asks_for(self, change: Change, turn: Store) -> Bool {
       note: options.note,
     })
     :release(parcel, delivery) => change == :release(parcel, delivery)
+    :allow(parcel, attempts) => change == :allow(parcel, attempts)
     :resolve(parcel, options) => change == :finish_resolved(
       parcel,
       Finding { verdict: options.verdict, note: options.note },
@@ -194,7 +196,7 @@ fn run(folder: Path, command: Command) -> Text {
 
   // Only the rules refuse a change, and they never refuse `add` or `claim`.
   claim if fails queue.Refusal(_) {
-    command is :ack(_, _, _) | :release(_, _) | :resolve(_, _) | :forget(_)
+    command is :ack(_, _, _) | :release(_, _) | :allow(_, _) | :resolve(_, _) | :forget(_)
       and any Store.commit(turn, change) failed _ { not turn.queue.allows(change, turn.now) }
   }
 
@@ -213,6 +215,7 @@ fn run(folder: Path, command: Command) -> Text {
       _ = store.open(folder).commit(:release(parcel, delivery))
       "{parcel}\treleased\n"
     }
+    :allow(parcel, attempts) => allow(folder, parcel, attempts)
     :resolve(parcel, options) => {
       finding = Finding { verdict: options.verdict, note: options.note }
       _ = store.open(folder).commit(:finish_resolved(parcel, finding, options.by))
@@ -268,6 +271,13 @@ fn acknowledge(folder: Path, parcel: Name, delivery: Int, finding: Finding) -> T
 
   _ = turn.commit(:finish_inspected(parcel, delivery, finding))
   "{parcel}\tinspected\n"
+}
+
+fn allow(folder: Path, parcel: Name, attempts: Attempts) -> Text {
+  turn = store.open(folder)
+  now = turn.now
+  committed = turn.commit(:allow(parcel, attempts))
+  report.short_line(parcel, committed.items[parcel], now)
 }
 
 fn forget(folder: Path, last: RecordNumber) -> Text {

@@ -138,6 +138,71 @@ test "a mistaken hold can be released, but not once the parcel has gone out agai
   })
 }
 
+test "a parcel that's set aside can be sent out again, with no record" with scenarios {
+  with_queue(() => {
+    forever = "+020237-04-25T10:45:03.423488Z"
+    expect output_of("add RMA-1 RMA-2 --attempts 1") == "RMA-1\tadded\nRMA-2\tadded\n"
+    expect output_of("claim ann --hold 9999999d") == "RMA-1\theld\t1/1\t1\tann\t{forever}\n"
+    expect output_of("release RMA-1 1") == "RMA-1\treleased\n"
+    expect output_of("allow RMA-1 5") == "RMA-1\twaiting\t1/5\n"
+    expect output_of("allow RMA-1 3") == "RMA-1\twaiting\t1/3\n"
+    power_loss()
+    expect output_of("add RMA-1 --attempts 9") == "RMA-1\talready-queued\n"
+    expect output_of("claim bob --hold 9999999d") == "RMA-1\theld\t2/3\t2\tbob\t{forever}\n"
+    expect run_command("q allow RMA-9 2") == failure(1, "refused: the parcel isn't in the queue")
+    expect output_of("records") == ""
+
+    _ = output_of("ack RMA-1 2")
+    expect output_of("records") == "1\tRMA-1\tinspected\t-\t2/3\t2\tbob\t-\n"
+    expect run_command("q allow RMA-1 3") == failure(1, "refused: the parcel isn't in the queue")
+  })
+}
+
+test "a parcel that's allowed fewer attempts is set aside sooner" with scenarios {
+  with_queue(() => {
+    _ = output_of("add a b")
+    for _ in 0..2 { expect output_of("allow a 2") == "a\twaiting\t0/2\n" }
+    expect output_of("list") == "a\twaiting\t0/2\t-\t-\t-\nb\twaiting\t0/3\t-\t-\t-\n"
+
+    _ = output_of("claim ann")
+    move_clock(1h)
+    for _ in 0..2 { expect output_of("allow a 1") == "a\tset-aside\t1/1\n" }
+    expect without_deadline(output_of("claim bob")) == "b\theld\t1/3\t2\tbob"
+    expect run_command("q ack a 1")
+      == failure(1, "refused: the parcel is set aside for a supervisor")
+
+    _ = output_of("resolve a")
+    expect output_of("records") == "1\ta\tresolved\t-\t1/1\t1\t-\t-\n"
+  })
+}
+
+test "a late acknowledgment counts again once its parcel is allowed more" with scenarios {
+  with_busy_queue(() => {
+    expect output_of("allow a {Int.max_value()}") == "a\twaiting\t1/{Int.max_value()}\n"
+    expect run_command("q resolve a") == failure(1, "refused: the parcel isn't set aside")
+    expect output_of("ack a 1") == "a\tinspected\n"
+  })
+}
+
+test "allow leaves alone a parcel that's held, or that has used more attempts" with scenarios {
+  with_queue(() => {
+    _ = output_of("add a")
+    _ = output_of("claim ann")
+    move_clock(1h)
+    _ = output_of("claim bob")
+    head = read_file_bytes("q/head")
+    for attempts in 1..=4 {
+      expect run_command("q allow a {attempts}")
+        == failure(1, "refused: the parcel is held by an inspector")
+    }
+
+    move_clock(1h)
+    expect run_command("q allow a 1")
+      == failure(1, "refused: the parcel has already used more attempts than that")
+    expect read_file_bytes("q/head") == head
+  })
+}
+
 test "each parcel that leaves gets a record, in the order of leaving" with scenarios {
   with_queue(() => {
     _ = output_of("add a --attempts 1")
@@ -425,6 +490,15 @@ test "a bad command line changes nothing" with scenarios {
       "release a",
       "release a x",
       "release 'a\nb' 1",
+      "allow a",
+      "allow a 0",
+      "allow a -1",
+      "allow a x",
+      "allow a 1.5",
+      "allow a 9223372036854775808",
+      "allow a 1 2",
+      "allow '' 1",
+      "allow 'a\nb' 1",
       "resolve 'a\nb'",
       "resolve a --verdict ''",
       "resolve a --note 'a\nb'",
@@ -554,6 +628,7 @@ test "saved labels with invisible characters can be taken out, but not added" wi
 
     expect without_deadline(output_of("claim bob")) == "RMA-\u{200b}3\theld\t1/1\t3\tbob"
     expect output_of("release RMA-\u{200b}3 3") == "RMA-\u{200b}3\treleased\n"
+    expect output_of("allow RMA-\u{200b}3 1") == "RMA-\u{200b}3\tset-aside\t1/1\n"
     expect output_of("resolve RMA-\u{200b}3") == "RMA-\u{200b}3\tresolved\n"
     expect output_of("list") == "RMA-1\twaiting\t0/1\t-\t-\t-\n"
 

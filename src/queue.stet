@@ -67,6 +67,7 @@ pub type Change =
   | finish_inspected(parcel: Text, delivery: Int, finding: Finding)
   | finish_resolved(parcel: Text, finding: Finding, by: Text?)
   | release(parcel: Text, delivery: Int)
+  | allow(parcel: Text, allowed_attempts: Attempts)
   | forget(last: Int)
   // Only logs from before records were kept have these two. They take a parcel out and make none.
   | old_acknowledge(parcel: Text, delivery: Int)
@@ -88,6 +89,8 @@ pub table Refusal     | reason: Str {
   set_aside           | "the parcel is set aside for a supervisor"
   not_set_aside       | "the parcel isn't set aside"
   not_held            | "the parcel isn't held"
+  held                | "the parcel is held by an inspector"
+  used_more_attempts  | "the parcel has already used more attempts than that"
   no_such_record      | "no record has had that number"
 }
 
@@ -168,6 +171,9 @@ pub spec fn Queue.allows(self, change: Change, now: Moment) -> Bool {
     :release(parcel, number) => @items.get(parcel) is some(item)
       and item.latest_delivery?.number == number
       and item.state(now) == :held
+    :allow(parcel, allowed_attempts) => @items.get(parcel) is some(item)
+      and item.state(now) != :held
+      and item.attempts <= allowed_attempts
     :forget(last) => 1 <= last < @ledger.next_number
   }
 }
@@ -216,6 +222,10 @@ spec fn Queue.line_becomes(self, change: Change, now: Moment, later: Queue) -> B
       and later.next_delivery == @next_delivery
       and @items.get(parcel) is some(was)
       and later.items.get(parcel) == was.ended_at(now)
+    :allow(parcel, allowed_attempts) => @differs_only_in(parcel, later)
+      and later.next_delivery == @next_delivery
+      and @items.get(parcel) is some(was)
+      and later.items.get(parcel) == Item { ..was, allowed_attempts }
     :forget(_) => later.items == @items
       and later.next_place == @next_place
       and later.next_delivery == @next_delivery
@@ -255,8 +265,8 @@ spec fn Queue.ledger_becomes(self, change: Change, now: Moment, later: Ledger) -
         later,
       )
     :forget(last) => @ledger.loses(last, later)
-    :add(_, _) | :deliver(_, _, _) | :release(_, _) | :old_acknowledge(_, _) | :old_resolve(_) =>
-      later == @ledger
+    :add(_, _) | :deliver(_, _, _) | :release(_, _) | :allow(_, _) => later == @ledger
+    :old_acknowledge(_, _) | :old_resolve(_) => later == @ledger
   }
 }
 
@@ -337,7 +347,7 @@ pub fn Queue.apply(edit self, change: Change, now: Moment) {
   claim every parcel, item in old @items {
     @items.get(parcel) == item or match change {
       :add(_, _) | :forget(_) => false
-      :deliver(named, _, _) | :release(named, _) => named == parcel
+      :deliver(named, _, _) | :release(named, _) | :allow(named, _) => named == parcel
       :finish_inspected(named, _, _) | :finish_resolved(named, _, _) => named == parcel
       :old_acknowledge(named, _) | :old_resolve(named) => named == parcel
     }
@@ -470,6 +480,7 @@ pub fn Queue.apply(edit self, change: Change, now: Moment) {
       @record(parcel, item, :resolved, finding, by, now)
     }
     :release(parcel, delivery) => @release(parcel, delivery, now)
+    :allow(parcel, allowed_attempts) => @allow(parcel, allowed_attempts, now)
     :forget(last) => @forget(last)
     :old_acknowledge(parcel, delivery) => _ = @acknowledge(parcel, delivery, now)
     :old_resolve(parcel) => _ = @resolve(parcel, now)
@@ -554,6 +565,15 @@ fn Queue.release(edit self, parcel: Str, delivery: Int, now: Moment) {
   if item.state(now) != :held { fail Refusal.not_held }
 
   item.latest_delivery = Delivery { ..latest, deadline: now }
+}
+
+// A held parcel is its inspector's, and attempts that have been used can't be taken back.
+fn Queue.allow(edit self, parcel: Str, allowed_attempts: Attempts, now: Moment) {
+  edit item = @items.get(parcel) else fail Refusal.not_in_queue
+  if item.state(now) == :held { fail Refusal.held }
+  if item.attempts > allowed_attempts { fail Refusal.used_more_attempts }
+
+  item.allowed_attempts = allowed_attempts
 }
 
 fn Queue.forget(edit self, last: Int) {

@@ -116,3 +116,35 @@ test "only the delivery that holds a parcel can release it" {
   _ = queue.claim_at(minute(10))
   expect queue.apply(:release("a", 1), minute(each(5, 11, 30))) fails :not_latest_delivery
 }
+
+test "a parcel that's allowed more attempts goes out again, from its old place" {
+  var queue = queue_of(["a", "b"], 1)
+  _ = queue.claim_at(minute(0))
+  expect queue.first_waiting(minute(10)) == "b"
+  queue.apply(:allow("a", each(2, 3, Int.max_value())), minute(10))
+  expect queue.claim_at(minute(10)) == "a" and queue.items["a"].attempts == 2
+}
+
+test "a parcel that's allowed just the attempts that it has used is set aside" {
+  var queue = queue_of(["a", "b"], 3)
+  _ = queue.claim_at(minute(0))
+  queue.apply(:allow("a", 1), minute(10))
+  expect queue.items["a"].state(minute(10)) == :set_aside
+  expect queue.claim_at(minute(10)) == "b"
+}
+
+test "a held parcel's allowance can't be changed until its deadline" {
+  var queue = queue_of(["a"], 2)
+  _ = queue.claim_at(minute(0))
+  change: Change = :allow("a", each(1, 2, 3))
+  expect queue.apply(change, each(minute(-5), minute(0), minute(10) - 1us)) fails :held
+  queue.apply(change, minute(10))
+}
+
+test "a parcel can't be allowed fewer attempts than it has used" {
+  var queue = queue_of(["a"], each(2, 3))
+  _ = queue.claim_at(minute(0))
+  _ = queue.claim_at(minute(10))
+  expect queue.apply(:allow("a", 1), minute(19)) fails :held
+  expect queue.apply(:allow("a", 1), minute(20)) fails :used_more_attempts
+}

@@ -14,6 +14,11 @@ pub fn line(parcel: Str, item: Item, now: Moment) -> Text {
   "{parcel}\t{item.state(now).label}\t{item.attempts}/{item.allowed_attempts}\t{delivery}\n"
 }
 
+// Just the parcel, its state and its attempts.
+pub fn short_line(parcel: Str, item: Item, now: Moment) -> Text {
+  "{parcel}\t{item.state(now).label}\t{item.attempts}/{item.allowed_attempts}\n"
+}
+
 // The parcels in the order of their places, or only those in one state.
 pub fn listing(listed: Queue, only: State?, now: Moment) -> Text {
   var lines = List<(Int, Text)>()

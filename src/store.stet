@@ -117,7 +117,7 @@ fn entries_in(change: Change) -> Int {
   match change {
     :add(parcels, _) => max(parcels.size, 1)  // One that skipped every label still takes up room.
     :deliver(_, _, _) | :finish_inspected(_, _, _) | :finish_resolved(_, _, _) | :release(_, _) => 1
-    :forget(_) | :old_acknowledge(_, _) | :old_resolve(_) => 1
+    :allow(_, _) | :forget(_) | :old_acknowledge(_, _) | :old_resolve(_) => 1
   }
 }
 
