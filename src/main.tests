@@ -752,12 +752,43 @@ test "the commands agree with the model on a day of releases" with scenarios {
   ]))
 }
 
+test "the commands agree with the model on a day of changed allowances" with scenarios {
+  with_queue(() => check_against_model([
+    :run(:add([:a, :b], 1)),
+    :run(:allow(:c, 2)),
+    :run(:claim(:ann, :brief)),
+    :run(:allow(:a, 2)),
+    :later,
+    :run(:allow(:a, 2)),
+
+    // Ann holds it again, so the attempt that it has gained can't go to Bob.
+    :clock_set_back,
+    :run(:allow(:a, 3)),
+    :run(:claim(:bob, :long)),
+    :later,
+
+    // Its newer delivery stands, however its allowance goes up and down.
+    :run(:claim(:bob, :brief)),
+    :later,
+    :run(:allow(:a, 1)),
+    :run(:allow(:a, 3)),
+    :run(:ack(:a, 2, Remarks {})),
+    :run(:allow(:a, 2)),
+    :power_cut,
+    :run(:resolve(:a, Remarks {}, none)),
+    :run(:allow(:a, 3)),
+
+    // A new return doesn't inherit the allowance.
+    :run(:add_again([:a], 1)),
+  ]))
+}
+
 // Steps in about the mix that keeps parcels moving, so that records pile up and logs are compacted.
 fn likely_step(edit rng: random.Rng) -> Step {
   parcel = model.Parcel.all[rng.below(3)]
   verdict: model.Verdict? = if rng.chance(0.5) { :scrap } else { none }
   remarks = Remarks { verdict, note: if rng.chance(0.2) { :wet } else { none } }
-  match rng.below(20) {
+  match rng.below(23) {
     0..=1 => :run(:add([parcel, :a], 2))
     2..=4 => :run(:add_again([parcel], 1))
     5..=7 => :run(:claim(:ann, :long))
@@ -768,6 +799,7 @@ fn likely_step(edit rng: random.Rng) -> Step {
     16 => :run(:records(model.Search { parcel, verdict, after: rng.below(5) }))
     17 => :run(:forget(rng.below(4)))
     18 => :later
+    19..=21 => :run(:allow(parcel, 1 + rng.below(3)))
     else => if rng.chance(0.5) { :clock_set_back } else { :power_cut }
   }
 }

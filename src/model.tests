@@ -28,6 +28,7 @@ pub type Action =
   // Age 0 is the last delivery that anyone got, and 1 the one before it.
   | ack(Parcel, Age, Remarks)
   | release(Parcel, Age)
+  | allow(Parcel, Attempts)
   | resolve(Parcel, Remarks, Inspector?)
   | records(Search)
   | forget(Age)  // Age 0 is the number that the next record will get, and 1 the last one's.
@@ -119,6 +120,7 @@ pub fn Model.run(edit self, action: Action) -> (Text, CommandResult) {
       number = @deliveries - age
       ("release {parcel.name} {number}", @release(parcel, number))
     }
+    :allow(parcel, allowed) => ("allow {parcel.name} {allowed}", @allow(parcel, allowed))
     :resolve(parcel, remarks, by) => {
       options = remarks.options() + option("by", by?.name)
       ("resolve {parcel.name}{options}", @resolve(parcel, remarks, by))
@@ -200,6 +202,19 @@ fn Model.release(edit self, parcel: Parcel, number: Int) -> CommandResult {
   edit handouts = @line[position].handouts
   handouts[handouts.size - 1].until = @minute
   CommandResult { stdout: "{parcel.name}\treleased\n" }
+}
+
+fn Model.allow(edit self, parcel: Parcel, allowed: Int) -> CommandResult {
+  position = @position_of(parcel) else return refused("isn't in the queue")
+  if @line[position].state(@minute) == "held" { return refused("is held by an inspector") }
+
+  used = @line[position].handouts.size
+  left = allowed - used
+  if left < 0 { return refused("has already used more attempts than that") }
+
+  @line[position].allowed = allowed
+  state = if left > 0 { "waiting" } else { "set-aside" }
+  CommandResult { stdout: "{parcel.name}\t{state}\t{used}/{allowed}\n" }
 }
 
 fn Model.resolve(edit self, parcel: Parcel, remarks: Remarks, by: Inspector?) -> CommandResult {
