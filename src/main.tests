@@ -600,6 +600,28 @@ test "records that are already on someone's disk read as they did" with scenario
   })
 }
 
+// Files from when `allow` was new. The allowance of c is in a snapshot. Those of b and d are in
+// changes, and b has used its extra attempt.
+const allowing_head = "2741d5fb83006e87abfcfac0e9ca1b327bcd8b1895"
+
+const allowing_log: List<Text> = [
+  "c12ea184f609391cadc5f0f266416484731b614d5c692afa00e00104416284731b614d5c692afa0183894b766b0e71",
+  "1e6464b04b6364060243626f620102416384731b614d5c692afa00e00503050382b6925fe96002c22073c283064162",
+  "021ee475b04b636406c22073c3ba274162436361741f00000000000000081efa79b04b636406c22073c28306416404",
+  "1e767db04b636406",
+]
+
+test "allowances that are already on someone's disk read as they did" with scenarios {
+  scenarios.run(main, autostart: false, () => {
+    write_saved_queue(allowing_head, allowing_log)
+    expect output_of("list").lines() == [
+      "b\theld\t2/2\t3\tcat\t+020237-04-25T10:45:03.423488Z",
+      "c\twaiting\t0/5\t-\t-\t-",
+      "d\twaiting\t0/4\t-\t-\t-",
+    ]
+  })
+}
+
 // Files from when `add` took invisible characters. The first two labels are in a snapshot, and the
 // others in a change.
 const lax_head = "ba9ca04083006e87abfcfac0e9ca1ba6983073186a"
@@ -832,6 +854,7 @@ table Action | arguments: Str {
   claim_one  | "q claim cat --hold 24h"
   ack        | "q ack b 2"
   release    | "q release b 2"
+  allow      | "q allow a 2"
   resolve    | "q resolve a"
   list       | "q list"
 }
@@ -926,6 +949,19 @@ test "a late acknowledgment and a new claim can't both succeed" with scenarios {
   })
 }
 
+test "taking away a parcel's last attempt and claiming it can't both succeed" with scenarios {
+  with_queue(() => {
+    _ = output_of("add a --attempts 2")
+    _ = output_of("claim ann")
+    move_clock(1h)
+    commands = ["q allow a 1", "q claim bob --hold 24h"]
+    outcomes = simulate(only: [], () => tasks.map_index(2, i => run_command(commands[i])))
+
+    seen = (outcomes[0].exit_code, outcomes[1].exit_code, without_deadline(output_of("list")))
+    expect seen == (0, 3, "a\tset-aside\t1/1\t1\tann") or seen == (1, 0, "a\theld\t2/2\t2\tbob")
+  })
+}
+
 test "of two releases at once, neither ends the delivery that comes between them" with scenarios {
   with_queue(() => {
     _ = output_of("add a")
@@ -973,7 +1009,7 @@ const output_lost = "returnq: the command was carried out, but its output was lo
 test "a command that meets a failure says truly whether its change was saved" with scenarios {
   set_time_limit(120s)
   with_busy_queue(() => {
-    command = each(Action.add, :claim_one, :ack, :release, :resolve).arguments
+    command = each(Action.add, :claim_one, :ack, :release, :allow, :resolve).arguments
     earlier = output_of("list")
     outcome = simulate(only: [:error, :cut_short], () => run_command(command))
     if each(false, true) { power_loss() }
@@ -1037,7 +1073,7 @@ fn with_long_log(scene: fn()) {
 
 test "whatever fails during a compaction, the change is whole and nothing is lost" with scenarios {
   with_long_log(() => {
-    command = each("q claim cat --hold 24h", "q ack b 2", "q release b 2")
+    command = each("q claim cat --hold 24h", "q ack b 2", "q release b 2", "q allow a 2")
     check_all_or_nothing(command, reads: whole_state, ignored_files: queue_files)
   })
 }

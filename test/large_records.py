@@ -90,6 +90,7 @@ assert statuses == ["already-finished"] * 50_000 + ["added"] * 2
 repeat = lines_of("ack", label(1), 1, "--verdict", "scrap", "--note", "cracked screen")
 assert repeat == [f"{label(1)}\talready-inspected"]
 
+assert lines_of("allow", label(COUNT + 1), 2) == [f"{label(COUNT + 1)}\twaiting\t0/2"]
 for inspector in ["bob", "cat"]:
     lines_of("claim", inspector)
 lines_of("ack", label(COUNT + 1), COUNT + 1)
