@@ -178,6 +178,14 @@ fn run(folder: Path, command: Command) -> Text {
     }
   }
 
+  // `allow` prints the parcel as it was saved, in the state that it has on that turn.
+  claim if succeeds and command is :allow(parcel, _) {
+    any Store.commit(turn, _) returned committed {
+      committed.items.get(parcel) is some(item)
+        and result == report.short_line(parcel, item, turn.now)
+    }
+  }
+
   // An acknowledgment that has a record changes nothing. It's refused only if it differs from that.
   claim before Store.commit(turn, change) {
     if change is :finish_inspected(parcel, delivery, _) {

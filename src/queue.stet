@@ -408,6 +408,33 @@ pub fn Queue.apply(edit self, change: Change, now: Moment) {
       and item.state(now) == if was.attempts < was.allowed_attempts { :waiting } else { :set_aside }
   }
 
+  // A new allowance leaves the parcel waiting if it has attempts left, and set aside if not.
+  claim if succeeds and change is :allow(parcel, allowed_attempts) {
+    (old @items).get(parcel) is some(was)
+      and @items.get(parcel) is some(item)
+      and item.allowed_attempts == allowed_attempts
+      and item.state(now) == if was.attempts < allowed_attempts { :waiting } else { :set_aside }
+  }
+
+  // It costs no parcel its place, its count or its delivery, and the refund desk sees nothing.
+  claim if change is :allow(_, _) {
+    @ledger == old @ledger
+      and @next_delivery == old @next_delivery
+      and every parcel, was in old @items {
+        @items.get(parcel) is some(item)
+          and was == Item { ..item, allowed_attempts: was.allowed_attempts }
+      }
+  }
+
+  // No other change alters an allowance, and none at all gives back an attempt that was used.
+  claim every parcel, was in old @items {
+    if @items.get(parcel) is some(item) {
+      item.attempts >= was.attempts
+        and (item.allowed_attempts == was.allowed_attempts
+          or change == :allow(parcel, item.allowed_attempts))
+    }
+  }
+
   // Until the deadline, nothing but that delivery's own acknowledgment or release touches a parcel.
   claim every parcel, item in old @items {
     if item.latest_delivery is some(delivery) and now < delivery.deadline {
