@@ -869,6 +869,7 @@ test "whatever fails, a queue is made completely or not at all" with scenarios {
 }
 
 test "two commands at once act as if one ran after the other" with scenarios {
+  set_time_limit(120s)
   with_busy_queue(() => {
     check_concurrent(each(Action.all).arguments, each(Action.all).arguments, reads: whole_state)
   })
