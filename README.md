@@ -10,6 +10,7 @@ called `returnq` below.
     returnq returns list                            # or --only waiting, held or set-aside
     returnq returns ack RMA-1 1                     # the parcel, and its delivery's number
     returnq returns release RMA-1 1                 # or end that hold, with no inspection
+    returnq returns allow RMA-2 5                   # its attempts in all, counting those used
     returnq returns records                         # the parcels that have left
     returnq returns forget 1                        # remove the records up to this number
 
@@ -20,11 +21,22 @@ its attempts used and allowed, and its latest delivery's number, inspector and d
     RMA-2   waiting   0/2   -   -     -
 
 At its deadline a parcel is waiting again, in its old place, or is set aside if that was its last
-attempt. A supervisor takes such a parcel out with `returnq DIR resolve PARCEL`.
+attempt. A supervisor sends such a parcel out again with `allow`, or takes it out with
+`returnq DIR resolve PARCEL`.
 
 `release` ends a hold early, as after `--hold 30d` for `30m`, by making its deadline this moment.
 The attempt stays used, so releasing the last one sets the parcel aside. It's refused unless that
 delivery holds the parcel now.
+
+`allow PARCEL N` sets how many attempts a parcel is allowed in all, counting those that it has used.
+N is at least 1, and may be higher than before, lower or the same. The parcel keeps its place, and
+gets no record. It's waiting if it has attempts left, and set aside if not. `allow` prints its
+label, that state, and its attempts used and allowed, with tabs between them.
+
+    RMA-2   waiting   0/5
+
+It's refused if the parcel isn't in the queue, if an inspector holds it, or if it has already used
+more than N attempts. For a held parcel, wait for the deadline or `release` it first.
 
 | Exit code | Meaning |
 |-|-|
@@ -39,7 +51,8 @@ delivery holds the parcel now.
 After a kill, run any command but `claim` again. `add` skips parcels that are still in the queue,
 and without `--again` those that have a record. If the first run got through, `ack` prints
 `already-inspected`, `forget` counts 0, `resolve` says that the parcel isn't in the queue, and
-`release` says that it isn't held, or has since gone out again or left.
+`release` says that it isn't held, or has since gone out again or left. `allow` sets the same number
+again, so it adds no more attempts, and may be refused if the parcel has since gone out.
 A killed `claim` may have taken a parcel. `list` then shows it under the inspector's name, and its
 deadline passes as usual.
 
@@ -89,7 +102,8 @@ After a `forget`, or when most of the log is history, a snapshot in the other lo
 
 **Update every copy of the program together.** A build from before records reports a queue as
 damaged once this one has made a record or a snapshot in it. Until then it still takes parcels out,
-with no record.
+with no record. A build from before `allow` reports a queue as damaged from an `allow` until the
+next snapshot.
 
 **Restoring older files isn't noticed,** whether it's just `head` or the whole folder. It drops the
 later changes, and their delivery and record numbers are used again. So a number that was given out
@@ -108,7 +122,7 @@ exported. This is what a million take, each with a verdict and a two-word note, 
 
 | Command | Time | Memory |
 |-|-|-|
-| `claim`, `ack`, `release`, `resolve`, `list`, or `records` with few matches | 0.3 to 0.4 s | 230 to 260 MB |
+| `claim`, `ack`, `release`, `allow`, `resolve`, `list`, or `records` with few matches | 0.1 to 0.4 s | 230 to 260 MB |
 | `add`, with up to 100,000 labels | 0.3 to 0.6 s | 230 to 270 MB |
 | `records`, printing them all | 0.5 to 0.6 s | 230 to 260 MB |
 | `forget`, or another command that writes a snapshot | 0.3 to 0.7 s | 230 to 260 MB |
@@ -122,7 +136,10 @@ exported. This is what a million take, each with a verdict and a two-word note, 
 - Once a parcel has gone out again, no earlier delivery can ever acknowledge or release it, and a
   refusal changes nothing.
 - Each delivery uses one attempt and the next number, and a parcel never uses more attempts than
-  it's allowed.
+  it's allowed. No change gives an attempt back.
+- `allow` is accepted exactly when the parcel is in the queue, isn't held, and has used at most N
+  attempts. It makes that parcel's allowance N, which leaves it waiting or set aside, and changes
+  nothing else. No other change alters the allowance of a parcel in the queue.
 - A parcel leaves only if its latest delivery is acknowledged before it's set aside, or if it's
   resolved after. The rules always accept both of those.
 - New parcels go behind those that were there, in the order that they were named. Nobody jumps the
@@ -135,7 +152,7 @@ exported. This is what a million take, each with a verdict and a two-word note, 
 - No record names a delivery that could still be acknowledged, so a first acknowledgment is never
   taken for a repeat.
 
-**The commands** `add`, `claim`, `ack`, `release`, `resolve` and `forget` (src/main.stet):
+**The commands** `add`, `claim`, `ack`, `release`, `allow`, `resolve` and `forget` (src/main.stet):
 - Each commits the change that its parsed command line asks for, and no other. It's judged at a time
   that's read after the wait for the lock, and nothing goes to standard output until it's saved.
 - Without `--again`, `add` leaves out exactly the labels that have a record and aren't in the queue.
@@ -144,6 +161,8 @@ exported. This is what a million take, each with a verdict and a two-word note, 
 - `claim` takes the first waiting parcel, for that inspector, until that time plus the hold, and
   prints the line for that same delivery. It only goes without if no parcel is waiting, or if the
   storage fails. How a line is written is only tested.
+- `allow` prints the line for the parcel as it was saved, with its state at that time. How that line
+  is written is only tested too.
 - No label that's added holds an invisible character or an odd space. Which characters those are
   comes from the standard library, and is tested against Unicode's lists.
 - One that fails after it has begun to save the head says that the change may or may not have been
