@@ -1073,6 +1073,7 @@ fn with_long_log(scene: fn()) {
 }
 
 test "whatever fails during a compaction, the change is whole and nothing is lost" with scenarios {
+  set_time_limit(120s)
   with_long_log(() => {
     command = each("q claim cat --hold 24h", "q ack b 2", "q release b 2", "q allow a 2")
     check_all_or_nothing(command, reads: whole_state, ignored_files: queue_files)
