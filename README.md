@@ -140,8 +140,8 @@ exported. This is what a million take, each with a verdict and a two-word note, 
 - `allow` is accepted exactly when the parcel is in the queue, isn't held, and has used at most N
   attempts. It makes that parcel's allowance N, which leaves it waiting or set aside, and changes
   nothing else. No other change alters the allowance of a parcel in the queue.
-- A parcel leaves only if its latest delivery is acknowledged before it's set aside, or if it's
-  resolved after. The rules always accept both of those.
+- A parcel that's set aside leaves only by `resolve`. Any other leaves only when its latest delivery
+  is acknowledged, even if it was set aside until an `allow`. The rules always accept both of those.
 - New parcels go behind those that were there, in the order that they were named. Nobody jumps the
   line, and no change makes two parcels share a place.
 - Each parcel that leaves gets one record, with the next number, its attempts and latest delivery,
@@ -149,47 +149,51 @@ exported. This is what a million take, each with a verdict and a two-word note, 
   before records takes a parcel out without one.
 - A record never changes, and its number is never given out again. `forget` removes exactly those
   up to its number, and is accepted exactly when that number has been given out.
-- No record names a delivery that could still be acknowledged, so a first acknowledgment is never
-  taken for a repeat.
+- A first acknowledgment is never taken for a repeat, since no record names a delivery that could
+  still be acknowledged.
 
 **The commands** `add`, `claim`, `ack`, `release`, `allow`, `resolve` and `forget` (src/main.stet):
-- Each commits the change that its parsed command line asks for, and no other. It's judged at a time
-  that's read after the wait for the lock, and nothing goes to standard output until it's saved.
+- Each saves the change that it was asked for, and no other. It reads the clock after it has waited
+  for its turn, and nothing goes to standard output until the change is saved.
 - Without `--again`, `add` leaves out exactly the labels that have a record and aren't in the queue.
-- An `ack` with the label and delivery of an `inspected` record commits nothing. It only succeeds
-  if such a record has its verdict and note, and is only refused if such a record has others.
-- `claim` takes the first waiting parcel, for that inspector, until that time plus the hold, and
-  prints the line for that same delivery. It only goes without if no parcel is waiting, or if the
-  storage fails. How a line is written is only tested.
-- `allow` prints the line for the parcel as it was saved, with its state at that time. How that line
-  is written is only tested too.
+- An `ack` with the label and delivery of an `inspected` record changes nothing. It only succeeds
+  if its verdict and note are the record's, and is only refused if they differ.
+- `claim` takes the first waiting parcel, for that inspector and that hold, and prints the line for
+  that same delivery. It only gets none if no parcel is waiting, or if the storage fails.
+- `allow` prints the line for the parcel as it was saved, with its state at that moment.
 - No label that's added holds an invisible character or an odd space. Which characters those are
   comes from the standard library, and is tested against Unicode's lists.
-- One that fails after it has begun to save the head says that the change may or may not have been
-  saved, or else that it was and the output was lost.
+- If the rules refuse a change, or the disk fails while it's being added to the log, the head isn't
+  touched. That a command's message says truly whether its change was saved is only tested.
 
 **Saving** (src/store.stet and src/journal.stet):
-- Replay gives back the queue that was committed, with its deadlines, attempts, places and records.
-  That holds for an empty log, and each change and each snapshot keeps it so.
-- An append leaves alone the bytes that count, and syncs its change before the head counts it.
-- A compaction never writes the log that's in use. It makes the new log durable before the head
-  names it, and removes the old one only after that.
-- The head is saved durably, and reads back as it was saved. A log's bytes are only used if they
-  match its size and checksum. `init` saves a head only where there's none.
+- Reading the log gives back the queue that was saved, with its deadlines, attempts, places and
+  records, after any series of changes and snapshots.
+- A change never overwrites earlier ones in the log, and is on the disk before the head counts it.
+- A snapshot never overwrites the log that's in use. It's on the disk before the head names it, and
+  the old log is removed only after that.
+- The head is synced to the disk, and reads back as it was saved. A log's bytes are only used if
+  they match the head's size and checksum. `init` saves a head only where there's none.
 
-**Where the proofs stop.** Each is about one command. They don't say that the next command finds on
-the disk what this one wrote, or what a crash leaves there, or that the lock keeps others out. They
-assume that the standard library keeps its claims, and that memory doesn't run out.
+**Where the proofs stop.**
+- Each is about one command. They don't say that the next command finds on the disk what this one
+  wrote, or what a crash leaves there, or that the lock keeps others out.
+- Deadlines follow the machine's clock. If it jumps ahead, holds end early, and those parcels can go
+  out again. If it's set back, a parcel's latest hold can come back, even one that was released.
+- Nobody's name is checked. Whoever gives a delivery's number can acknowledge or release it.
+- Reading the command line, and how a line of output is written, are only tested.
+- They don't rule out that a command stops with an internal error (a panic), and they assume that
+  the standard library keeps its claims and that memory doesn't run out.
 
 ## What's checked as it runs
-The checksums, that the rules accept each change in the log, and that a snapshot's attempts, places
-and delivery numbers are in range and its records' numbers have no gap. A failure of any is reported
-as damage. That a snapshot's places are distinct, and that its records name no live delivery, isn't
-checked: it follows from how the snapshot was made.
+A command reports damage if a checksum is wrong, if the rules refuse a change in the log, if a
+snapshot's attempts, places or delivery numbers are out of range, or if its records' numbers have a
+gap. It doesn't check that a snapshot's places are distinct, or that its records name no delivery
+that could still be acknowledged. Those follow from how the snapshot was made.
 
 ## What's only tested
 - That this survives crashes. The real program runs on a simulated machine, with a kill, a power cut
-  or a failing disk at each file operation, compaction included. A script also kills real processes.
+  or a failing disk at each file operation, snapshots included. A script also kills real processes.
 - That commands take turns, so the rules above hold for inspectors who act at the same moment.
 - That polling with `--after` shows each record once, through kills and power cuts.
 - That damage is noticed, that the files stay small and keep their mode and group, and that files
