@@ -80,6 +80,33 @@ test "deadlines are judged at the time of a command's turn" with scenarios {
   })
 }
 
+const still_waiting = "returnq: still waiting for other commands to finish\n"
+
+test "an acknowledgment that has waited long doesn't miss its turn" with scenarios {
+  set_time_limit(120s)
+  with_queue(() => {
+    _ = output_of("add a --attempts 1")
+    _ = output_of("claim ann --hold 1m")
+    ack = main_host().run_function(() => {
+      _turn = journal.open("q")
+      waiting = start_command("q ack a 1 --verdict scrap")
+      expect waiting.wait_for_exit(50s) is none
+      waiting
+    })
+
+    // A later command comes just after that turn has ended, and its own outlasts the hold.
+    scenarios.wait(2ms)
+    main_host().run_function(() => {
+      _turn = journal.open("q")
+      move_clock(1m)
+    })
+
+    expect ack.wait_for_exit(1s) == 0
+    expect ack.stderr() == still_waiting
+    expect output_of("records") == "1\ta\tinspected\tscrap\t1/1\t1\tann\t-\n"
+  })
+}
+
 test "a late acknowledgment is refused, and the newer delivery stands" with scenarios {
   with_queue(() => {
     _ = output_of("add a")
