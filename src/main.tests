@@ -107,6 +107,32 @@ test "an acknowledgment that has waited long doesn't miss its turn" with scenari
   })
 }
 
+type SecondsWaited = Int where 0 <= it <= 25
+
+test "however long a command has waited, it's as quick to take a turn that's free" (
+  action: Action,
+  seconds: SecondsWaited,
+) with scenarios {
+  set_time_limit(120s)
+  with_busy_queue(() => {
+    process = main_host().run_function(() => {
+      _turn = journal.open("q")
+      waiting = start_command(action.arguments)
+      expect waiting.wait_for_exit(1s * seconds + 500ms) is none
+      waiting
+    })
+
+    // A command that comes 2 ms after that turn has ended has to go second.
+    scenarios.wait(2ms)
+    main_host().run_function(() => {
+      _turn = journal.open("q")
+      expect process.wait_for_exit(1s) == 0
+    })
+
+    expect process.stderr() == if seconds >= 10 { still_waiting } else { "" }
+  })
+}
+
 test "a late acknowledgment is refused, and the newer delivery stands" with scenarios {
   with_queue(() => {
     _ = output_of("add a")
