@@ -36,6 +36,9 @@
     `--after` the last number that I saw, I see each record once.
 14. `allow` changes only that one parcel's allowance. It makes no record, and uses no delivery
     number.
+15. No command loses its chance of a turn by having waited longer than others.
+16. Commands take turns one at a time, and one that's killed, whether waiting or working, holds
+    nobody up.
 
 ## Other rules
 - A parcel is known by its label, compared exactly. Adding one that's in the queue, in any state,

@@ -93,6 +93,16 @@ spelled exactly as `list` prints it.
 Labels are otherwise compared exactly. So other look-alikes, such as two spellings of é, are
 different parcels, and can go to different inspectors.
 
+## Taking turns
+Commands take turns one at a time, but not strictly in the order that they were run. Each one tries
+for its turn when it starts, and then every 5 ms, however long it has waited. The first to try once
+the queue is free goes next. So all that are waiting have the same chance at each turn, and a long
+wait never lowers it. A command that's killed, whether waiting or working, holds nobody up.
+
+After 10 s, a command prints `returnq: still waiting for other commands to finish` on standard
+error, once, and keeps waiting. There's no limit to a wait, and an `ack` is judged when its turn
+comes, so choose a hold that leaves time for one.
+
 ## The files
 `log.a` or `log.b` holds a snapshot and the changes since. `head` says which log is in use, how many
 of its bytes count, and their CRC-32C. A change is synced to the log, and then takes effect when the

@@ -10,6 +10,12 @@ import io
 
 const head_name = "head"
 
+// A longer pause leaves the lock free while commands wait. With a shorter one, a thousand that wait
+// take the processors from the one that's working (slow/crowd.sh).
+const retry_pause = 5ms
+
+const long_wait = 10s
+
 // Two names take turns, so that a rewrite never touches the log that's in use.
 table LogFile | file_name: Str {
   a           | "log.a"
@@ -40,7 +46,7 @@ pub fn create(path: Path) {
   claim before save_head(_, head) { last read_head returned none and head.describes([]) }
 
   folder = io.Folder.open_or_create(path)
-  _lock = folder.lock()
+  _lock = wait_for_turn(folder)
   if read_head(folder) is none { save_head(folder, Head { log: :a, size: 0, checksum: 0 }) }
 }
 
@@ -52,9 +58,30 @@ pub fn open(path: Path) -> Journal {
   claim if succeeds { last read_head returned some(head) and head == result.head }
 
   folder = io.Folder.open_to_edit(path) catch io.Error { reason: :missing, .. } { fail Missing {} }
-  lock = folder.lock()
+  lock = wait_for_turn(folder)
   head = read_head(folder) else fail Missing {}
   Journal { folder, lock, head }
+}
+
+// Whoever tries first after a turn ends goes next, so all must try equally often. Left to wait by
+// itself, `Folder.lock` tries less and less often, which favors whoever came last.
+fn wait_for_turn(folder: io.Folder) -> io.Lock {
+  started = Clock.monotonic()
+  var is_reported = false
+  loop {
+    if try_lock(folder) is some(lock) { return lock }
+
+    if not is_reported and Clock.monotonic() - started >= long_wait {
+      Log.line("returnq: still waiting for other commands to finish")
+      is_reported = true
+    }
+
+    if Timer.sleep(retry_pause) is not :woke { fail folder.error("", :canceled) }
+  }
+}
+
+fn try_lock(folder: io.Folder) -> io.Lock? {
+  folder.lock(wait: 0s) catch io.Error { reason: :busy, .. } { none }
 }
 
 // Returns what the last rewrite saved, and all that has been appended since.

@@ -95,7 +95,7 @@ test "an acknowledgment that has waited long doesn't miss its turn" with scenari
     })
 
     // A later command comes just after that turn has ended, and its own outlasts the hold.
-    scenarios.wait(2ms)
+    scenarios.wait(6ms)
     main_host().run_function(() => {
       _turn = journal.open("q")
       move_clock(1m)
@@ -122,8 +122,8 @@ test "however long a command has waited, it's as quick to take a turn that's fre
       waiting
     })
 
-    // A command that comes 2 ms after that turn has ended has to go second.
-    scenarios.wait(2ms)
+    // A command that comes 6 ms after that turn has ended has to go second.
+    scenarios.wait(6ms)
     main_host().run_function(() => {
       _turn = journal.open("q")
       expect process.wait_for_exit(1s) == 0
