@@ -133,6 +133,24 @@ test "however long a command has waited, it's as quick to take a turn that's fre
   })
 }
 
+test "a command that's killed or suspended while it waits holds nobody up" with scenarios {
+  with_queue(() => {
+    (first, second) = main_host().run_function(() => {
+      _turn = journal.open("q")
+      earlier = start_command("q add a")
+      expect earlier.wait_for_exit(11s) is none
+      later = start_command("q add b")
+      expect later.wait_for_exit(1s) is none
+      earlier.signal(each(:kill, :stop))
+      (earlier, later)
+    })
+
+    expect second.wait_for_exit(1s) == 0
+    first.signal(:kill)
+    expect output_of("list") == "b\twaiting\t0/3\t-\t-\t-\n"
+  })
+}
+
 test "a late acknowledgment is refused, and the newer delivery stands" with scenarios {
   with_queue(() => {
     _ = output_of("add a")
