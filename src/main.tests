@@ -594,6 +594,55 @@ test "a bad command line changes nothing" with scenarios {
   })
 }
 
+test "an option that takes a value can't be given twice" with scenarios {
+  with_busy_queue(() => {
+    (command, option, first, other) = each(
+      ("add d", "--attempts", "1", "2"),
+      ("claim cat", "--hold", "30m", "1h"),
+      ("ack b 2", "--verdict", "scrap", "restock"),
+      ("ack b 2", "--note", "wet", "torn"),
+      ("resolve a", "--verdict", "scrap", "restock"),
+      ("resolve a", "--note", "wet", "torn"),
+      ("resolve a", "--by", "sue", "tom"),
+      ("list", "--only", "held", "waiting"),
+      ("records", "--parcel", "a", "b"),
+      ("records", "--verdict", "repair", "restock"),
+      ("records", "--after", "0", "1"),
+    )
+
+    head = read_file_bytes("q/head")
+    for second in [first, other] {
+      for (a, b) in [(" ", " "), (" ", "="), ("=", " "), ("=", "=")] {
+        outcome = run_command("q {command} {option}{a}{first} {option}{b}{second}")
+        expect outcome.exit_code == 2 and outcome.stdout == ""
+        expect outcome.stderr.contains("{option} was given twice")
+      }
+    }
+
+    expect read_file_bytes("q/head") == head
+  })
+}
+
+test "a flag or a label can be given twice, unlike a hold or a verdict" with scenarios {
+  with_queue(() => {
+    expect output_of("add RMA-1 RMA-2 RMA-1 --again --again")
+      == "RMA-1\tadded\nRMA-2\tadded\nRMA-1\talready-queued\n"
+    expect run_command("q claim bob --hold 30m --hold=30m").exit_code == 2
+    expect output_of("claim ann --hold 9999999d")
+      == "RMA-1\theld\t1/3\t1\tann\t+020237-04-25T10:45:03.423488Z\n"
+
+    note = `"as new, says the buyer`
+    expect run_command("q ack RMA-1 1 --verdict scrap --verdict restock").exit_code == 2
+    expect output_of("ack RMA-1 1 --verdict scrap --note '{note}'") == "RMA-1\tinspected\n"
+    expect run_command("q records --verdict scrap --verdict restock").exit_code == 2
+    expect output_of("records --verdict scrap --parcel RMA-1")
+      == "1\tRMA-1\tinspected\tscrap\t1/3\t1\tann\t{note}\n"
+
+    expect output_of("records --times --times") == output_of("records --times")
+    expect output_of("add --again RMA-1 --again") == "RMA-1\tadded\n"
+  })
+}
+
 test "a damaged queue is reported and left as it is" with scenarios {
   with_queue(() => {
     _ = output_of("add a")
