@@ -59,6 +59,9 @@ deadline passes as usual.
 In a script, put `--` before the labels. Otherwise one such as `-h` is read as an option. Join
 an option's value to its name if it may begin with a dash, as in `--note=-dented` or `--parcel=-h`.
 
+Giving an option that takes a value twice is a wrong command line, even if the values are equal.
+`--again`, `--times` and labels may be repeated.
+
 ## Records
 A parcel that leaves the queue gets a record, in that same change. `ack` and `resolve` take
 `--verdict` (`restock`, `repair`, `scrap` or `reject`) and `--note TEXT`, and `resolve` also takes

@@ -340,7 +340,7 @@ fn main() -> u8 {
     }
   }
 
-  options = cli.read<Options>("returnq") catch e {
+  options = cli.read<Options>("returnq", reject_repeats: true) catch e {
     return cli.report(hidden_character_error(e) else e)
   }
 
