@@ -118,6 +118,19 @@ damaged once this one has made a record or a snapshot in it. Until then it still
 with no record. A build from before `allow` reports a queue as damaged from an `allow` until the
 next snapshot.
 
+**To back up a queue,** even while inspectors work, copy it into a new folder under `flock`. That
+takes a turn as a command does, so nothing changes between one file's copy and the next. A copy
+that's made without it may be damaged.
+
+    mkdir backup && flock returns cp -a returns/. backup
+
+**Never copy a queue with hard links,** as `cp -al` does. The two would share a log, so a change to
+either can damage the other and lose its parcels. That goes for restoring a backup too.
+
+**Stop all commands before moving or replacing the folder,** including those that are waiting for
+their turn. Holding `flock` isn't enough: a command that's waiting would go on to change the old
+folder, and report success.
+
 **Restoring older files isn't noticed,** whether it's just `head` or the whole folder. It drops the
 later changes, and their delivery and record numbers are used again. So a number that was given out
 before the restore may come to name someone else's delivery, and whoever polls with `--after` misses
@@ -208,6 +221,10 @@ that could still be acknowledged. Those follow from how the snapshot was made.
 - That this survives crashes. The real program runs on a simulated machine, with a kill, a power cut
   or a failing disk at each file operation, snapshots included. A script also kills real processes.
 - That commands take turns, so the rules above hold for inspectors who act at the same moment.
+- That a command is as quick to take a free turn after a long wait, and that one that's killed
+  holds nobody up. slow/ has two longer runs, which the gate leaves out: sixteen inspectors on a
+  million parcels, and a thousand claims at once.
+- That commands wait for a backup under `flock`, and that the copy opens.
 - That polling with `--after` shows each record once, through kills and power cuts.
 - That damage is noticed, that the files stay small and keep their mode and group, and that files
   already saved can still be read.
