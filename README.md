@@ -78,6 +78,12 @@ who (that delivery's inspector, or the `--by` name) and the note. `--times` adds
 match. To see each record once, poll with `--after` the last number that you got. Only use the
 output of a run that exits with 0, since another's last line may be cut short.
 
+**Fields are never quoted or escaped,** in any command's output. None holds a tab or a line break,
+but one may begin with `"` or `=`. So turn quoting off in whatever reads them, as with
+`quoting=csv.QUOTE_NONE` in Python, and import every field as text. Otherwise a note such as
+`"as new, says the buyer` can swallow the records after it, and a spreadsheet can take one for a
+formula.
+
 - **A repeated `ack`** changes nothing. It prints `already-inspected` if its verdict and note are
   the record's, and is refused otherwise.
 - **`add` skips a label that has a record** and isn't in the queue, and prints `already-finished`.
