@@ -87,5 +87,6 @@
 - A hold that would outlast the calendar ends at its last moment, in the year 20237.
 - If compacting fails, the command warns and still succeeds, since its change is saved.
 - The files keep the mode, group and ACL that their owner gives them. A new log takes those of the
-  log that it replaces, and the first takes the head's. If they can't be set, there's a warning, and
-  the file is never more open than it should be.
+  log that it replaces, and the first takes the head's. If the mode can't be kept, there's a
+  warning, and the file is never more open than it should be. A change by someone who isn't in the
+  files' group fails with exit code 4, and isn't saved.

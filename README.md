@@ -144,6 +144,10 @@ the new records that have old numbers.
 
 To share a queue between accounts, let their group write the folder and its files, as with
 `chgrp -R inspectors returns && chmod -R g+w returns`. Later logs keep that.
+**Everyone who changes the queue has to be in that group, including the files' owner.** Each change
+makes a new `head`, and only a member can give it that group. An owner who isn't one can still run
+`list` and `records`, but `add`, `claim` and every other change exit with 4. The message says that
+the change may or may not have been saved, and that access is denied. In this case it wasn't saved.
 
 Each command locks the folder and reads the whole queue. With a million parcels, that takes 0.1 to
 0.5 s and 130 to 310 MB. The most is for listing them when they've all gone out.
