@@ -1,16 +1,5 @@
 # Notes
 
-## Open questions
-- **Should `allow` work on a parcel that's held?** Its ticket makes the parcel waiting or set aside,
-  but rule 1 lets only the delivery's own acknowledgment or release touch it. So it's refused,
-  whatever N is. The supervisor can wait for the deadline, or `release` it, though another inspector
-  may then claim it first. The alternative is to loosen rule 1, so that the allowance changes and
-  the hold stays.
-- **Should `allow` take an N below the attempts already used?** The ticket lets N be lower, but a
-  parcel at `3/2` would have gone out more often than it's allowed to, against rule 3. So it's
-  refused. An N that equals the attempts used sets the parcel aside. The alternative is to loosen
-  rule 3, and show `3/2` in `list` and in the record.
-
 ## Rules that must always hold
 1. No parcel is ever held by two inspectors at once. Only its own delivery's acknowledgment or
    release touches a parcel that's held.

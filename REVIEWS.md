@@ -1,4 +1,6 @@
 # Reviews
+The bug in the second review has since been fixed, and the owner has settled questions 1 to 10.
+README.md and NOTES.md say what holds today.
 
 ## 2027-01-06, at db90d26 (after `allow`)
 **No bug found.**
