@@ -456,6 +456,21 @@ test "labels are compared exactly" with scenarios {
   })
 }
 
+test "a label or a note may begin with a dash" with scenarios {
+  with_queue(() => {
+    expect output_of("add --attempts 1 -- -h") == "-h\tadded\n"
+    expect output_of("claim ann --hold 9999999d")
+      == "-h\theld\t1/1\t1\tann\t+020237-04-25T10:45:03.423488Z\n"
+    expect output_of("release -- -h 1") == "-h\treleased\n"
+    expect run_command("q claim bob") == failure(3, "no parcel is waiting")
+
+    expect output_of("resolve --verdict reject --note=-dented --by sue -- -h") == "-h\tresolved\n"
+    expect output_of("records --after 0 --parcel=-h")
+      == "1\t-h\tresolved\treject\t1/1\t1\tsue\t-dented\n"
+    expect output_of("forget 1") == "forgot\t1\n"
+  })
+}
+
 test "a label with a byte-order mark is refused, and so is its whole add" with scenarios {
   with_queue(() => {
     expect run_command("q add {each("", "--attempts 2 --")} RMA-2 \u{feff}RMA-1") == failure(
