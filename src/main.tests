@@ -1,21 +1,21 @@
 import codec
 import file_details
 import random
+import tasks
+import time
 import server/scenarios {
   CommandResult, check_all_or_nothing, check_concurrent, main_host, move_clock, power_loss,
   read_file, read_file_bytes, remove_file, run_command, set_disk_fault, start_command, write_file,
 }
-import tasks
-import time
-import ./model { Model, Remarks, Step }
-import ./helpers { failure, output_of, without_deadline }
-
-fn with_queue(scene: fn()) {
-  scenarios.run(main, autostart: false, () => {
-    expect run_command("q init") == CommandResult {}
-    scene()
-  })
+import ./helpers {
+  SampleCommand, calendar_end, failure, numbers_of_records, output_of, whole_state, with_busy_queue,
+  with_long_log, with_queue, with_record, without_deadline,
 }
+import ./journal
+import ./model { Model, Remarks, Step }
+
+// Starts a machine with no queue. It isn't among the other helpers because `main` is private.
+pub fn with_machine(scene: fn()) { scenarios.run(main, autostart: false, scene: scene) }
 
 test "added parcels are listed in order, and none twice" with scenarios {
   with_queue(() => {
@@ -110,14 +110,14 @@ test "an acknowledgment that has waited long doesn't miss its turn" with scenari
 type SecondsWaited = Int where 0 <= it <= 25
 
 test "however long a command has waited, it's as quick to take a turn that's free" (
-  action: Action,
+  command: SampleCommand,
   seconds: SecondsWaited,
 ) with scenarios {
   set_time_limit(120s)
   with_busy_queue(() => {
     process = main_host().run_function(() => {
       _turn = journal.open("q")
-      waiting = start_command(action.arguments)
+      waiting = start_command(command.arguments)
       expect waiting.wait_for_exit(1s * seconds + 500ms) is none
       waiting
     })
@@ -194,15 +194,14 @@ test "a parcel that uses up its attempts goes to a supervisor" with scenarios {
 
 test "a mistaken hold can be released, but not once the parcel has gone out again" with scenarios {
   with_queue(() => {
-    forever = "+020237-04-25T10:45:03.423488Z"
     expect output_of("add RMA-1 RMA-2 --attempts 2") == "RMA-1\tadded\nRMA-2\tadded\n"
-    expect output_of("claim ann --hold 9999999d") == "RMA-1\theld\t1/2\t1\tann\t{forever}\n"
+    expect output_of("claim ann --hold 9999999d") == "RMA-1\theld\t1/2\t1\tann\t{calendar_end}\n"
     expect output_of("release RMA-1 1") == "RMA-1\treleased\n"
     power_loss()
     expect run_command("q release RMA-1 1") == failure(1, "refused: the parcel isn't held")
 
     newer = output_of("claim bob --hold 9999999d")
-    expect newer == "RMA-1\theld\t2/2\t2\tbob\t{forever}\n"
+    expect newer == "RMA-1\theld\t2/2\t2\tbob\t{calendar_end}\n"
     expect run_command("q release RMA-1 1")
       == failure(1, "refused: the parcel has gone out again, or never had that delivery")
     expect output_of("list") == "{newer}RMA-2\twaiting\t0/2\t-\t-\t-\n"
@@ -211,15 +210,14 @@ test "a mistaken hold can be released, but not once the parcel has gone out agai
 
 test "a parcel that's set aside can be sent out again, with no record" with scenarios {
   with_queue(() => {
-    forever = "+020237-04-25T10:45:03.423488Z"
     expect output_of("add RMA-1 RMA-2 --attempts 1") == "RMA-1\tadded\nRMA-2\tadded\n"
-    expect output_of("claim ann --hold 9999999d") == "RMA-1\theld\t1/1\t1\tann\t{forever}\n"
+    expect output_of("claim ann --hold 9999999d") == "RMA-1\theld\t1/1\t1\tann\t{calendar_end}\n"
     expect output_of("release RMA-1 1") == "RMA-1\treleased\n"
     expect output_of("allow RMA-1 5") == "RMA-1\twaiting\t1/5\n"
     expect output_of("allow RMA-1 3") == "RMA-1\twaiting\t1/3\n"
     power_loss()
     expect output_of("add RMA-1 --attempts 9") == "RMA-1\talready-queued\n"
-    expect output_of("claim bob --hold 9999999d") == "RMA-1\theld\t2/3\t2\tbob\t{forever}\n"
+    expect output_of("claim bob --hold 9999999d") == "RMA-1\theld\t2/3\t2\tbob\t{calendar_end}\n"
     expect run_command("q allow RMA-9 2") == failure(1, "refused: the parcel isn't in the queue")
     expect output_of("records") == ""
 
@@ -349,8 +347,7 @@ test "nothing else that names a finished parcel counts as a repeat" with scenari
 test "a finished parcel only goes back in line with --again" with scenarios {
   with_queue(() => {
     expect output_of("add RMA-1 RMA-2 --attempts 2") == "RMA-1\tadded\nRMA-2\tadded\n"
-    expect output_of("claim ann --hold 9999999d")
-      == "RMA-1\theld\t1/2\t1\tann\t+020237-04-25T10:45:03.423488Z\n"
+    expect output_of("claim ann --hold 9999999d") == "RMA-1\theld\t1/2\t1\tann\t{calendar_end}\n"
     ack = "ack RMA-1 1 --verdict scrap --note 'cracked screen'"
     expect output_of(ack) == "RMA-1\tinspected\n"
 
@@ -368,10 +365,6 @@ test "a finished parcel only goes back in line with --again" with scenarios {
       "RMA-1\twaiting\t0/3\t-\t-\t-",
     ]
   })
-}
-
-fn numbers_of_records(options: Str) -> Text {
-  output_of("records {options}").lines().map(line => line.cut('\t').0).join(" ")
 }
 
 test "a record is shown only if it matches all that's given" with scenarios {
@@ -459,8 +452,7 @@ test "labels are compared exactly" with scenarios {
 test "a label or a note may begin with a dash" with scenarios {
   with_queue(() => {
     expect output_of("add --attempts 1 -- -h") == "-h\tadded\n"
-    expect output_of("claim ann --hold 9999999d")
-      == "-h\theld\t1/1\t1\tann\t+020237-04-25T10:45:03.423488Z\n"
+    expect output_of("claim ann --hold 9999999d") == "-h\theld\t1/1\t1\tann\t{calendar_end}\n"
     expect output_of("release -- -h 1") == "-h\treleased\n"
     expect run_command("q claim bob") == failure(3, "no parcel is waiting")
 
@@ -643,8 +635,7 @@ test "a flag or a label can be given twice, unlike a hold or a verdict" with sce
     expect output_of("add RMA-1 RMA-2 RMA-1 --again --again")
       == "RMA-1\tadded\nRMA-2\tadded\nRMA-1\talready-queued\n"
     expect run_command("q claim bob --hold 30m --hold=30m").exit_code == 2
-    expect output_of("claim ann --hold 9999999d")
-      == "RMA-1\theld\t1/3\t1\tann\t+020237-04-25T10:45:03.423488Z\n"
+    expect output_of("claim ann --hold 9999999d") == "RMA-1\theld\t1/3\t1\tann\t{calendar_end}\n"
 
     note = `"as new, says the buyer`
     expect run_command("q ack RMA-1 1 --verdict scrap --verdict restock").exit_code == 2
@@ -687,7 +678,7 @@ const saved_log: List<Text> = [
 // Replay asks the rules again, so a stricter rule could make a sound queue look damaged. And
 // `stet accept` doesn't know of the files' names or checksums.
 test "a queue that's already on someone's disk can still be used" with scenarios {
-  scenarios.run(main, autostart: false, () => {
+  with_machine(() => {
     write_saved_queue(saved_head, saved_log)
     expect output_of("list").lines() == [
       "held\theld\t1/3\t3\tbob\t2038-06-03T22:18:14.093240Z",
@@ -700,7 +691,7 @@ test "a queue that's already on someone's disk can still be used" with scenarios
 }
 
 test "parcels that left before records were kept have none" with scenarios {
-  scenarios.run(main, autostart: false, () => {
+  with_machine(() => {
     write_saved_queue(saved_head, saved_log)
     expect output_of("records") == ""
     expect output_of("add late aside") == "late\tadded\naside\tadded\n"
@@ -725,7 +716,7 @@ const recording_log: List<Text> = [
 ]
 
 test "records that are already on someone's disk read as they did" with scenarios {
-  scenarios.run(main, autostart: false, () => {
+  with_machine(() => {
     write_saved_queue(recording_head, recording_log)
     expect output_of("records --times").lines() == [
       "2\tb\tinspected\trepair\t1/1\t2\tbob\tdented\t2027-01-06T07:19:58.879983Z",
@@ -747,10 +738,10 @@ const allowing_log: List<Text> = [
 ]
 
 test "allowances that are already on someone's disk read as they did" with scenarios {
-  scenarios.run(main, autostart: false, () => {
+  with_machine(() => {
     write_saved_queue(allowing_head, allowing_log)
     expect output_of("list").lines() == [
-      "b\theld\t2/2\t3\tcat\t+020237-04-25T10:45:03.423488Z",
+      "b\theld\t2/2\t3\tcat\t{calendar_end}",
       "c\twaiting\t0/5\t-\t-\t-",
       "d\twaiting\t0/4\t-\t-\t-",
     ]
@@ -768,10 +759,10 @@ const lax_log: List<Text> = [
 ]
 
 test "saved labels with invisible characters can be taken out, but not added" with scenarios {
-  scenarios.run(main, autostart: false, () => {
+  with_machine(() => {
     write_saved_queue(lax_head, lax_log)
     expect output_of("list")
-      == "\u{feff}RMA-1\theld\t1/2\t1\tann\t+020237-04-25T10:45:03.423488Z\n"
+      == "\u{feff}RMA-1\theld\t1/2\t1\tann\t{calendar_end}\n"
         + "RMA\u{a0}2\twaiting\t0/2\t-\t-\t-\n"
         + "RMA-\u{200b}3\twaiting\t0/1\t-\t-\t-\n"
         + "RMA-1\twaiting\t0/1\t-\t-\t-\n"
@@ -968,53 +959,25 @@ test "the commands agree with the model over a long day" with scenarios {
   with_queue(() => check_against_model(steps))
 }
 
-// Parcel a is set aside, b is held under delivery 2, and c is waiting.
-fn with_busy_queue(scene: fn()) {
-  with_queue(() => {
-    _ = output_of("add a --attempts 1")
-    _ = output_of("add b c")
-    _ = output_of("claim ann")
-    move_clock(1h)
-    _ = output_of("claim bob --hold 24h")
-    scene()
-  })
-}
-
 const queue_files: List<Text> = ["q/head", "q/log.a", "q/log.b"]
-const whole_state: List<Text> = ["q list", "q records"]
-
-table Action | arguments: Str {
-  init       | "q init"
-  add        | "q add d e"
-  claim_one  | "q claim cat --hold 24h"
-  ack        | "q ack b 2"
-  release    | "q release b 2"
-  allow      | "q allow a 2"
-  resolve    | "q resolve a"
-  list       | "q list"
-}
 
 test "whatever fails, a command happens completely or not at all" with scenarios {
   set_time_limit(120s)
-  with_busy_queue(() => check_all_or_nothing(each(Action.all).arguments, reads: whole_state))
+  with_busy_queue(() => check_all_or_nothing(each(SampleCommand.all).arguments, reads: whole_state))
 }
 
 test "whatever fails, a queue is made completely or not at all" with scenarios {
-  scenarios.run(main, autostart: false, () => check_all_or_nothing("q init", reads: whole_state))
+  with_machine(() => check_all_or_nothing("q init", reads: whole_state))
 }
 
 test "two commands at once act as if one ran after the other" with scenarios {
   set_time_limit(120s)
   with_busy_queue(() => {
-    check_concurrent(each(Action.all).arguments, each(Action.all).arguments, reads: whole_state)
-  })
-}
-
-// The busy queue, once a has been resolved as record 1.
-fn with_record(scene: fn()) {
-  with_busy_queue(() => {
-    _ = output_of("resolve a --verdict reject --by sue")
-    scene()
+    check_concurrent(
+      each(SampleCommand.all).arguments,
+      each(SampleCommand.all).arguments,
+      reads: whole_state,
+    )
   })
 }
 
@@ -1061,7 +1024,7 @@ test "whatever failed before, an acknowledgment that's run again leaves one reco
 
 // An `init` that found no queue mustn't put an empty one over what another has made since.
 test "inspectors who all make the queue at once keep what they add" with scenarios {
-  scenarios.run(main, autostart: false, () => {
+  with_machine(() => {
     _ = simulate(only: [], () => {
       tasks.map_index(2, i => output_of("init") + output_of("add parcel{i}"))
     })
@@ -1145,7 +1108,7 @@ const output_lost = "returnq: the command was carried out, but its output was lo
 test "a command that meets a failure says truly whether its change was saved" with scenarios {
   set_time_limit(120s)
   with_busy_queue(() => {
-    command = each(Action.add, :claim_one, :ack, :release, :allow, :resolve).arguments
+    command = each(SampleCommand.add, :claim_one, :ack, :release, :allow, :resolve).arguments
     earlier = output_of("list")
     outcome = simulate(only: [:error, :cut_short], () => run_command(command))
     if each(false, true) { power_loss() }
@@ -1196,17 +1159,6 @@ test "a full disk changes nothing, and the queue can still be listed" with scena
   })
 }
 
-// The busy queue, with a log so long that its next change compacts it.
-fn with_long_log(scene: fn()) {
-  with_busy_queue(() => {
-    _ = output_of("add{" c".repeat(101)}")
-    expect read_file_bytes("q/log.b") is none
-    scene()
-    _ = output_of("add c")
-    expect read_file_bytes("q/log.b") is not none
-  })
-}
-
 test "whatever fails during a compaction, the change is whole and nothing is lost" with scenarios {
   set_time_limit(120s)
   with_long_log(() => {
@@ -1216,7 +1168,9 @@ test "whatever fails during a compaction, the change is whole and nothing is los
 }
 
 test "other commands wait for a compaction" with scenarios {
-  with_long_log(() => check_concurrent("q ack b 2", each(Action.all).arguments, reads: whole_state))
+  with_long_log(
+    () => check_concurrent("q ack b 2", each(SampleCommand.all).arguments, reads: whole_state)
+  )
 }
 
 test "a compaction that fails is only a warning" with scenarios {
