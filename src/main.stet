@@ -3,6 +3,7 @@ import cli
 import io
 import system
 import unicode
+import ./fields { Label, Name, NewLabel, Note }
 import ./journal
 import ./ledger { Filter, Finding, Verdict }
 import ./queue { Attempts, Change, Delivery, State }
@@ -13,16 +14,16 @@ import ./store { Store }
 data Options { folder: cli.File, command: Command }
 
 type Command =
-  | init                                          // make an empty queue
-  | add(parcels: Parcels, AddOptions)             // put parcels at the end of the line
-  | claim(inspector: Name, ClaimOptions)          // take the first parcel that's waiting
-  | ack(parcel: Name, delivery: Int, AckOptions)  // say that a parcel has been inspected
-  | release(parcel: Name, delivery: Int)          // end a delivery's hold now, with no inspection
-  | allow(parcel: Name, n: Attempts)              // give a parcel N attempts, counting those used
-  | resolve(parcel: Name, ResolveOptions)         // take out a parcel that's set aside
-  | list(ListOptions)                             // show the parcels, from the front of the line
-  | records(RecordsOptions)                       // show the parcels that have left, in that order
-  | forget(last: RecordNumber)                    // remove the records up to this number
+  | init                                           // make an empty queue
+  | add(parcels: Parcels, AddOptions)              // put parcels at the end of the line
+  | claim(inspector: Name, ClaimOptions)           // take the first parcel that's waiting
+  | ack(parcel: Label, delivery: Int, AckOptions)  // say that a parcel has been inspected
+  | release(parcel: Label, delivery: Int)          // end a delivery's hold now, with no inspection
+  | allow(parcel: Label, n: Attempts)              // give a parcel N attempts, counting those used
+  | resolve(parcel: Label, ResolveOptions)         // take out a parcel that's set aside
+  | list(ListOptions)                              // show the parcels, from the front of the line
+  | records(RecordsOptions)                        // show the parcels that have left, in that order
+  | forget(last: RecordNumber)                     // remove the records up to this number
 
 data AddOptions {
   attempts: Attempts = 3,  // how often each parcel may go out
@@ -35,12 +36,12 @@ data ClaimOptions {
 
 data AckOptions {
   verdict: Verdict?,  // what should happen to the goods
-  note: Name?,        // anything else for the record
+  note: Note?,        // anything else for the record
 }
 
 data ResolveOptions {
   verdict: Verdict?,  // what should happen to the goods
-  note: Name?,        // anything else for the record
+  note: Note?,        // anything else for the record
   by: Name?,          // who took the parcel out
 }
 
@@ -49,7 +50,7 @@ data ListOptions {
 }
 
 data RecordsOptions {
-  parcel: Name?,        // show just the records with this label
+  parcel: Label?,       // show just the records with this label
   verdict: Verdict?,    // show just the records with this verdict
   after: LastSeen = 0,  // show just the records with higher numbers
   times: Bool,          // add the moment when each parcel left
@@ -65,28 +66,10 @@ ResolveOptions is cli.Cli {
 ListOptions is cli.Cli { only as "--only" }
 RecordsOptions is cli.Cli { parcel as "--parcel LABEL", verdict as "--verdict" }
 
-type Name = Text
-  where is_name(it), "can't be empty, begin or end with a space, or hold a control character"
-
 type Hold = Duration where it > 0s, "has to be longer than 0s"
 type LastSeen = Int where it >= 0, "has to be 0 or more"
 type RecordNumber = Int where it >= 1, "has to be at least 1"
 type Parcels = List<NewLabel> where it.size > 0
-
-// Only `add` is this strict, since a saved queue may have other labels that have to be taken out.
-type NewLabel = Name where not it.chars.any(c => is_hidden(c))
-
-// A tab or a line break would forge output, and a stray space would make one parcel look like two.
-fn is_name(text: Str) -> Bool {
-  not text.is_empty()
-    and unicode.trim(text) == text
-    and not text.chars.any(c => c.is_unsafe_to_print())
-}
-
-// With one of these, a label looks the same as another.
-fn is_hidden(c: Char) -> Bool {
-  unicode.is_default_ignorable(c) or (c.is_space() and c != ' ')
-}
 
 // If a new label was refused and has a hidden character, this says which label and which character.
 fn hidden_character_error(error: cli.Error) -> cli.Error? {
@@ -94,7 +77,7 @@ fn hidden_character_error(error: cli.Error) -> cli.Error? {
 
   arguments = Env.args()
   label = "{arguments[try error.position]}"
-  hidden = try label.chars.first_where(c => is_hidden(c))
+  hidden = try label.chars.first_where(c => fields.is_hidden(c))
   code = Int(hidden).hex(4).upper_ascii()
   cli.invalid("returnq", "the label {label} holds U+{code}, an invisible character or odd space")
 }
@@ -270,7 +253,7 @@ fn claim_first(folder: Path, inspector: Name, hold: Hold) -> Text {
 }
 
 // A repeat saves nothing. It can still be trusted, since opening the store made its record durable.
-fn acknowledge(folder: Path, parcel: Name, delivery: Int, finding: Finding) -> Text {
+fn acknowledge(folder: Path, parcel: Label, delivery: Int, finding: Finding) -> Text {
   turn = store.open(folder)
   if turn.queue.ledger.inspection(parcel, delivery) is some(recorded) {
     if recorded != finding { fail InspectedDifferently {} }
@@ -281,7 +264,7 @@ fn acknowledge(folder: Path, parcel: Name, delivery: Int, finding: Finding) -> T
   "{parcel}\tinspected\n"
 }
 
-fn allow(folder: Path, parcel: Name, attempts: Attempts) -> Text {
+fn allow(folder: Path, parcel: Label, attempts: Attempts) -> Text {
   turn = store.open(folder)
   now = turn.now
   committed = turn.commit(:allow(parcel, attempts))
