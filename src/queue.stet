@@ -333,10 +333,24 @@ fn Queue.deliver(edit self, parcel: Str, inspector: Str, deadline: Moment, now: 
 
 fn Queue.acknowledge(edit self, parcel: Str, delivery: Int, now: Moment) -> Item {
   item = @items.get(parcel) else fail Refusal.not_in_queue
-  if item.latest_delivery?.number != delivery { fail Refusal.not_latest_delivery }
+  _ = item.check_latest(delivery)
   if item.state(now) == :set_aside { fail Refusal.set_aside }
 
   @items.swap_remove(parcel) else panic("it was just found")
+}
+
+fn Queue.release(edit self, parcel: Str, delivery: Int, now: Moment) {
+  edit item = @items.get(parcel) else fail Refusal.not_in_queue
+  latest = item.check_latest(delivery)
+  if item.state(now) != :held { fail Refusal.not_held }
+
+  item.latest_delivery = Delivery { ..latest, deadline: now }
+}
+
+// Refuses any number but that of the parcel's latest delivery, which it returns.
+fn Item.check_latest(self, delivery: Int) -> read Delivery {
+  if @latest_delivery is some(latest) and latest.number == delivery { return latest }
+  fail Refusal.not_latest_delivery
 }
 
 fn Queue.resolve(edit self, parcel: Str, now: Moment) -> Item {
@@ -366,15 +380,6 @@ fn Queue.record(
     who,
     left_at: now,
   })
-}
-
-fn Queue.release(edit self, parcel: Str, delivery: Int, now: Moment) {
-  edit item = @items.get(parcel) else fail Refusal.not_in_queue
-  latest = item.latest_delivery else fail Refusal.not_latest_delivery
-  if latest.number != delivery { fail Refusal.not_latest_delivery }
-  if item.state(now) != :held { fail Refusal.not_held }
-
-  item.latest_delivery = Delivery { ..latest, deadline: now }
 }
 
 // A held parcel is its inspector's, and attempts that have been used can't be taken back.
