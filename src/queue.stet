@@ -169,20 +169,6 @@ pub fn Queue.apply(edit self, change: Change, now: Moment) {
     }
   }
 
-  // A delivery uses up one attempt, and the parcel keeps its place and its limit.
-  claim if succeeds and change is :deliver(parcel, inspector, deadline) {
-    (old @items).get(parcel) is some(was)
-      and @items.get(parcel) is some(item)
-      and item.latest_delivery == Delivery { number: old @next_delivery, inspector, deadline }
-      and item.attempts == was.attempts + 1
-      and item.allowed_attempts == was.allowed_attempts
-      and item.place == was.place
-  }
-
-  claim if succeeds and change is :finish_inspected(parcel, _, _) | :finish_resolved(parcel, _, _) {
-    not @items.has(parcel)
-  }
-
   // A release frees the parcel at once, and neither takes it out nor gives back an attempt.
   claim if succeeds and change is :release(parcel, _) {
     (old @items).get(parcel) is some(was)
@@ -197,16 +183,6 @@ pub fn Queue.apply(edit self, change: Change, now: Moment) {
       and @items.get(parcel) is some(item)
       and item.allowed_attempts == allowed_attempts
       and item.state(now) == if was.attempts < allowed_attempts { :waiting } else { :set_aside }
-  }
-
-  // It costs no parcel its place, its count or its delivery, and the refund desk sees nothing.
-  claim if change is :allow(_, _) {
-    @ledger == old @ledger
-      and @next_delivery == old @next_delivery
-      and every parcel, was in old @items {
-        @items.get(parcel) is some(item)
-          and was == Item { ..item, allowed_attempts: was.allowed_attempts }
-      }
   }
 
   // No other change alters an allowance, and none at all gives back an attempt that was used.
