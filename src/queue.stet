@@ -1,5 +1,5 @@
 // The queue and its changes. Nothing here reads a clock or a file: each change comes with its time.
-part queue_spec
+part queue_rules, queue_spec
 
 import bytes { Bytes }
 import ./ledger { Finding, Ledger, Record }
@@ -121,137 +121,38 @@ pub fn Queue.finished_among(self, parcels: [Text]) -> Set<Text> {
   finished
 }
 
-// The only way to change a queue.
+// The only way to change a queue. queue_rules.stet spells out each rule, in this order.
 pub fn Queue.apply(edit self, change: Change, now: Moment) {
+  // Every change
   claim succeeds == (old self).allows(change, now)
   claim if fails { identical(self, old self) } else { (old self).becomes(change, now, self) }
+  claim others_are_left_alone(old self, change, self)
 
-  // A change leaves alone every parcel in the queue but the one that it names, if any.
-  claim every parcel, item in old @items {
-    @items.get(parcel) == item or match change {
-      :add(_, _) | :forget(_) => false
-      :deliver(named, _, _) | :release(named, _) | :allow(named, _) => named == parcel
-      :finish_inspected(named, _, _) | :finish_resolved(named, _, _) => named == parcel
-      :old_acknowledge(named, _) | :old_resolve(named) => named == parcel
-    }
-  }
+  // Holds
+  claim holds_are_respected(old self, change, now, self)
+  claim if succeeds { release_frees_at_once(old self, change, now, self) }
 
-  // Only adding brings in parcels. They go behind all that were there, with no attempts used.
-  claim if change is :add(parcels, _) {
-    every parcel in parcels { @items.has(parcel) }
-  }
+  // Late acknowledgments
+  claim if succeeds { earlier_deliveries_go_stale(old self, change, self) }
+  claim stale_deliveries_stay_stale(old self, self)
+  claim if names_stale_delivery(old self, change) { fails }
 
-  claim every parcel, item in @items {
-    if not (old @items).has(parcel) {
-      change is :add(parcels, allowed_attempts)
-        and parcels.has(parcel)
-        and item == Item { place: item.place, allowed_attempts }
-        and item.place >= old @next_place
-    }
-  }
+  // Attempts
+  claim if succeeds { allowance_decides_state(old self, change, now, self) }
+  claim attempts_and_allowances_are_kept(old self, change, self)
 
-  // They keep the order in which they were named, and no two parcels ever share a place.
-  claim if change is :add(parcels, _) {
-    every position in 0..parcels.size {
-      if (old self).is_new(parcels, position) {
-        every earlier in 0..position { @is_ahead(parcels[earlier], parcels[position]) }
-      }
-    }
-  }
-
+  // The line
+  claim added_parcels_are_queued(change, self)
+  claim only_add_brings_parcels(old self, change, self)
+  claim new_parcels_keep_their_order(old self, change, self)
+  claim nobody_jumps_the_line(old self, self)
   claim if (old self).has_distinct_places() { @has_distinct_places() }
 
-  // Nobody jumps the line: a parcel stays ahead of those behind it, and is ahead of any that come.
-  claim every parcel, _ in old @items {
-    every other, _ in @items {
-      was_first = (old self).is_ahead(parcel, other) or not (old @items).has(other)
-      if was_first and @items.has(parcel) { @is_ahead(parcel, other) }
-    }
-  }
-
-  // A release frees the parcel at once, and neither takes it out nor gives back an attempt.
-  claim if succeeds and change is :release(parcel, _) {
-    (old @items).get(parcel) is some(was)
-      and @items.get(parcel) is some(item)
-      and item.attempts == was.attempts
-      and item.state(now) == if was.attempts < was.allowed_attempts { :waiting } else { :set_aside }
-  }
-
-  // A new allowance leaves the parcel waiting if it has attempts left, and set aside if not.
-  claim if succeeds and change is :allow(parcel, allowed_attempts) {
-    (old @items).get(parcel) is some(was)
-      and @items.get(parcel) is some(item)
-      and item.allowed_attempts == allowed_attempts
-      and item.state(now) == if was.attempts < allowed_attempts { :waiting } else { :set_aside }
-  }
-
-  // No other change alters an allowance, and none at all gives back an attempt that was used.
-  claim every parcel, was in old @items {
-    if @items.get(parcel) is some(item) {
-      item.attempts >= was.attempts
-        and (item.allowed_attempts == was.allowed_attempts
-          or change == :allow(parcel, item.allowed_attempts))
-    }
-  }
-
-  // Until the deadline, nothing but that delivery's own acknowledgment or release touches a parcel.
-  claim every parcel, item in old @items {
-    if item.latest_delivery is some(delivery) and now < delivery.deadline {
-      @items.get(parcel) == item
-        or (change is :finish_inspected(named, number, _) | :old_acknowledge(named, number)
-          and named == parcel
-          and number == delivery.number)
-        or (change == :release(parcel, delivery.number)
-          and @items.get(parcel) == item.ended_at(now))
-    }
-  }
-
-  // Once a parcel goes out again, its earlier deliveries are stale. They stay so whatever happens
-  // next, even if the parcel leaves and is added again, and they can never be acknowledged or
-  // released.
-  claim if succeeds and change is :deliver(parcel, _, _) {
-    every number in 1..old @next_delivery { @is_stale(parcel, number) }
-  }
-
-  claim every parcel: Text {
-    every number: Int {
-      if (old self).is_stale(parcel, number) { @is_stale(parcel, number) }
-    }
-  }
-
-  claim if change is :finish_inspected(parcel, number, _)
-      | :old_acknowledge(parcel, number)
-      | :release(parcel, number) {
-    if (old self).is_stale(parcel, number) { fails }
-  }
-
-  // Each parcel that leaves gets the next number, and no other record is made with it.
-  claim every parcel, _ in old @items {
-    if not @items.has(parcel) and not change.is_from_old_log() {
-      @ledger.next_number == (old @ledger).next_number + 1
-        and @ledger.numbered((old @ledger).next_number) is some(record)
-        and record.parcel == parcel
-    }
-  }
-
-  // Any record is one that was there before, or else tells of a parcel that has just left.
-  claim every record in @ledger.records {
-    (old @ledger).numbered(record.number) == record
-      or (record.number == (old @ledger).next_number
-        and (old @items).has(record.parcel)
-        and not @items.has(record.parcel))
-  }
-
-  // A record stays as it is until it's forgotten, and its number is never given out again.
-  claim @ledger.next_number >= (old @ledger).next_number
-  claim every record in (old @ledger).records {
-    if succeeds and change is :forget(last) and record.number <= last {
-      @ledger.numbered(record.number) is none
-    } else {
-      @ledger.numbered(record.number) == record
-    }
-  }
-
+  // Records
+  claim leaving_makes_a_record(old self, change, self)
+  claim only_leaving_makes_a_record(old self, self)
+  claim records_stay_until_forgotten(old self, change, succeeds, self)
+  claim record_numbers_never_go_back(old self, self)
   claim if (old self).has_only_stale_records() { @has_only_stale_records() }
 
   match change {
