@@ -2,11 +2,11 @@
 // None of this runs.
 part of store
 
-// A record, where it ends in the journal, and the queues before and after it.
-spec data Step { record: Record, end: Int, earlier: Queue, later: Queue }
+// An entry, where it ends in the journal, and the queues before and after it.
+spec data Step { entry: LogEntry, end: Int, earlier: Queue, later: Queue }
 spec data History { steps: List<Step> }
 
-// The bytes are a series of records, which lead from an unused queue to this one.
+// The bytes are a series of entries, which lead from an unused queue to this one.
 pub spec fn restores(contents: [u8], saved: Queue) -> Bool {
   any history: History {
     history.is_told_by(contents) and history.leads_to(history.steps.size, saved)
@@ -23,8 +23,8 @@ spec fn History.leads_to(self, count: Int, reached: Queue) -> Bool {
 spec fn History.is_told_by(self, contents: [u8]) -> Bool {
   @end_of(@steps.size) == contents.size and every count, step in @steps {
     0 <= @end_of(count) < step.end <= contents.size
-      and bytes.spells(contents[@end_of(count)..step.end], step.record)
-      and match step.record {
+      and bytes.spells(contents[@end_of(count)..step.end], step.entry)
+      and match step.entry {
         :snapshot(saved) => saved == step.later
         :change(change, at) => @leads_to(count, step.earlier)
           and step.earlier.allows(change, at)
@@ -42,33 +42,33 @@ pub proof fn empty_restores(unused: Queue) {
 }
 
 proof fn snapshot_restores(contents: [u8], saved: Queue) {
-  require bytes.spells(contents, Record.snapshot(saved))
+  require bytes.spells(contents, LogEntry.snapshot(saved))
   claim restores(contents, saved)
 
-  step = Step { record: :snapshot(saved), end: contents.size, earlier: saved, later: saved }
+  step = Step { entry: :snapshot(saved), end: contents.size, earlier: saved, later: saved }
   history = History { steps: [step] }
   prove history.is_told_by(contents) and history.leads_to(1, saved)
 }
 
-proof fn change_restores(earlier: Queue, record: [u8], change: Change, at: Moment, later: Queue) {
-  require bytes.spells(record, Record.change(change, at))
+proof fn change_restores(earlier: Queue, entry: [u8], change: Change, at: Moment, later: Queue) {
+  require bytes.spells(entry, LogEntry.change(change, at))
   require earlier.allows(change, at), earlier.becomes(change, at, later)
   claim every contents: List<u8> {
-    if restores(contents, earlier) { restores(contents + record, later) }
+    if restores(contents, earlier) { restores(contents + entry, later) }
   } by {
     prove every history: History {
       if history.is_told_by(contents) and history.leads_to(history.steps.size, earlier) {
-        restores(contents + record, later)
+        restores(contents + entry, later)
       }
     } by {
-      step = Step { record: :change(change, at), end: contents.size + record.size, earlier, later }
+      step = Step { entry: :change(change, at), end: contents.size + entry.size, earlier, later }
       longer = History { steps: history.steps + [step] }
-      prove longer.is_told_by(contents + record)
+      prove longer.is_told_by(contents + entry)
     }
   }
 }
 
-// The first `count` records end at this position, and lead to this queue.
+// The first `count` entries end at this position, and lead to this queue.
 spec fn is_replayed(contents: [u8], count: Int, position: Int, replayed: Queue) -> Bool {
   count >= 0 and every history: History {
     if history.is_told_by(contents) {
@@ -79,11 +79,11 @@ spec fn is_replayed(contents: [u8], count: Int, position: Int, replayed: Queue) 
   }
 }
 
-// This record comes after the first `count`, and ends here.
-spec fn is_next(contents: [u8], count: Int, record: Record, end: Int) -> Bool {
+// This entry comes after the first `count`, and ends here.
+spec fn is_next(contents: [u8], count: Int, entry: LogEntry, end: Int) -> Bool {
   every history: History {
     if history.is_told_by(contents) {
-      history.steps.get(count) is some(step) and step.record == record and step.end == end
+      history.steps.get(count) is some(step) and step.entry == entry and step.end == end
     }
   }
 }
@@ -105,7 +105,7 @@ proof fn change_is_repeated(
     if history.is_told_by(contents) { earlier.allows(change, at) }
   } by {
     step = history.steps[count]
-    prove step.record == :change(change, at)
+    prove step.entry == :change(change, at)
     prove step.earlier == earlier
     prove step.earlier.allows(change, at)
   }

@@ -117,8 +117,8 @@ pub fn Journal.contents(self) -> List<u8> {
 pub fn Journal.damage(self) -> Damaged { Damaged { file: @folder.name_of(@head.log.file_name) } }
 
 // If this fails, drop the journal and open it again before another change.
-pub fn Journal.append(edit self, record: [u8]) {
-  // The record goes right after the bytes that count, and none of those is touched.
+pub fn Journal.append(edit self, entry: [u8]) {
+  // The entry goes right after the bytes that count, and none of those is touched.
   claim never uses files except [
     Journal.make_empty,
     io.Folder.open_to_write,
@@ -134,7 +134,7 @@ pub fn Journal.append(edit self, record: [u8]) {
   claim before Journal.make_empty(_, _) { io.Folder.open_to_write never called }
   claim before io.File.resize(_, size) { size == old @head.size and io.File.write_at never called }
   claim before io.File.write_at(_, at, data) {
-    io.File.resize returned _ and at == old @head.size and data == record
+    io.File.resize returned _ and at == old @head.size and data == entry
   }
 
   // It's on the disk before the head counts it.
@@ -143,7 +143,7 @@ pub fn Journal.append(edit self, record: [u8]) {
   claim after io.File.sync(_) returned _ { io.File.write_at never called }
   claim before save_head(_, head) {
     head.log == old @head.log and every earlier: List<u8> {
-      if (old @head).describes(earlier) { head.describes(earlier + record) }
+      if (old @head).describes(earlier) { head.describes(earlier + entry) }
     }
   }
 
@@ -156,13 +156,13 @@ pub fn Journal.append(edit self, record: [u8]) {
   // Writing over what's left isn't enough. After a failed sync, a block that was new may never
   // reach the disk again until it has been cut off.
   log.resize(@head.size)
-  log.write_at(@head.size, record)
+  log.write_at(@head.size, entry)
   log.sync()
 
   head = Head {
     log: @head.log,
-    size: @head.size + record.size,
-    checksum: crc.crc32c(@head.checksum, record),
+    size: @head.size + entry.size,
+    checksum: crc.crc32c(@head.checksum, entry),
   }
 
   save_head(@folder, head)

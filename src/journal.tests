@@ -3,9 +3,9 @@ import system { FakeDisk }
 
 with Fs, Disk, FileInfo, FileControl = FakeDisk.new()
 
-fn append(record: Str) {
+fn append(entry: Str) {
   var journal = open("q")
-  journal.append(record)
+  journal.append(entry)
 }
 
 fn rewrite(text: Str) {
@@ -15,7 +15,7 @@ fn rewrite(text: Str) {
 
 fn contents() -> Text { open("q").contents().utf8_lossy() }
 
-fn create_with_two_records() {
+fn create_with_two_entries() {
   create("q")
   append("one,")
   append("two,")
@@ -25,21 +25,21 @@ test "what was appended reads back, and creating the journal again keeps it" {
   expect open("q") fails Missing {}
   create("q")
   expect contents() == ""
-  create_with_two_records()
+  create_with_two_entries()
   create("q")
   expect contents() == "one,two,"
 }
 
-test "a half-written record is ignored, and the next append cuts it off" {
-  create_with_two_records()
-  Fs.files["q/log.a"] = copy "one,two,a long record that was cut sh".bytes
+test "a half-written entry is ignored, and the next append cuts it off" {
+  create_with_two_entries()
+  Fs.files["q/log.a"] = copy "one,two,a long entry that was cut sh".bytes
   expect contents() == "one,two,"
   append("three,")
   expect Fs.files["q/log.a"] == "one,two,three,".bytes
 }
 
 test "any flipped bit or lost end is reported as damage" {
-  create_with_two_records()
+  create_with_two_entries()
   name = each("q/head", "q/log.a")
   whole = copy Fs.files[name]
   for at in 0..whole.size {
@@ -55,7 +55,7 @@ test "any flipped bit or lost end is reported as damage" {
 }
 
 test "a missing file is damage, and not an empty journal" {
-  create_with_two_records()
+  create_with_two_entries()
   name = each("q/head", "q/log.a")
   io.remove("q/{name.trim_prefix("q/")}")
   create("q") catch _ {}
@@ -63,23 +63,23 @@ test "a missing file is damage, and not an empty journal" {
 }
 
 test "a power cut during an append keeps all of it or none" {
-  create_with_two_records()
-  record = "x".repeat(10_000)
+  create_with_two_entries()
+  entry = "x".repeat(10_000)
   Disk.garbles_torn_writes = true
   Disk.power_loss_after = each(0..16)
   is_confirmed = {
-    append(record)
+    append(entry)
     true
   } catch _ {
     false
   }
 
   Disk.restart(each(0..10))
-  expect contents() == "one,two,{record}" or (not is_confirmed and contents() == "one,two,")
+  expect contents() == "one,two,{entry}" or (not is_confirmed and contents() == "one,two,")
 }
 
 test "an append that follows a failed one survives a power cut" {
-  create_with_two_records()
+  create_with_two_entries()
   Fs.failing_changes = [each(0..12)]
   append("x".repeat(10_000)) catch _ {}
   Fs.failing_changes = []
@@ -90,7 +90,7 @@ test "an append that follows a failed one survives a power cut" {
 }
 
 test "a rewrite replaces the contents, and leaves one log" {
-  create_with_two_records()
+  create_with_two_entries()
   rewrite("both,")
   append("three,")
   expect contents() == "both,three," and io.list_names("q") == ["head", "log.b"]
@@ -99,7 +99,7 @@ test "a rewrite replaces the contents, and leaves one log" {
 }
 
 test "a power cut during a rewrite leaves the old contents or the new" {
-  create_with_two_records()
+  create_with_two_entries()
   Disk.garbles_torn_writes = true
   Disk.power_loss_after = each(0..24)
   is_confirmed = {

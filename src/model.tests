@@ -36,11 +36,11 @@ pub type Action =
 pub type Step = run(Action) | later | clock_set_back | power_cut
 
 pub data Handout { number: Int, inspector: Inspector, until: Int }
-pub data Entry { parcel: Parcel, allowed: Int, handouts: List<Handout> = [] }
+pub data Queued { parcel: Parcel, allowed: Int, handouts: List<Handout> = [] }
 
 pub data Finished {
   number: Int,
-  entry: Entry,
+  queued: Queued,
   how: Text,
   remarks: Remarks,
   who: Inspector?,
@@ -48,20 +48,20 @@ pub data Finished {
 }
 
 pub data Model {
-  line: List<Entry> = [],
+  line: List<Queued> = [],
   finished: List<Finished> = [],
   minute: Int = 0,
   deliveries: Int = 0,
   departures: Int = 0,
 }
 
-fn Entry.state(self, minute: Int) -> Str {
+fn Queued.state(self, minute: Int) -> Str {
   if @handouts.last() is some(handout) and minute < handout.until { return "held" }
   if @handouts.size == @allowed { "set-aside" } else { "waiting" }
 }
 
 // The deadline is given as its minute.
-fn Entry.line(self, minute: Int) -> Text {
+fn Queued.line(self, minute: Int) -> Text {
   delivery = if @handouts.last() is some(last) {
     "{last.number}\t{last.inspector.name}\t{last.until}"
   } else {
@@ -71,16 +71,16 @@ fn Entry.line(self, minute: Int) -> Text {
   "{@parcel.name}\t{@state(minute)}\t{@handouts.size}/{@allowed}\t{delivery}\n"
 }
 
-fn Entry.last_handout(self) -> Handout { @handouts.last() else panic("it has gone out") }
+fn Queued.last_handout(self) -> Handout { @handouts.last() else panic("it has gone out") }
 
 fn Finished.line(self) -> Text {
   fields: List<Text> = [
     "{@number}",
-    @entry.parcel.name,
+    @queued.parcel.name,
     @how,
     @remarks.verdict?.name else "-",
-    "{@entry.handouts.size}/{@entry.allowed}",
-    "{@entry.last_handout().number}",
+    "{@queued.handouts.size}/{@queued.allowed}",
+    "{@queued.last_handout().number}",
     @who?.name else "-",
     @remarks.note?.name else "-",
   ]
@@ -138,7 +138,7 @@ pub fn Model.run(edit self, action: Action) -> (Text, CommandResult) {
 }
 
 fn Model.position_of(self, parcel: Parcel) -> Int? {
-  @line.find_where(entry => entry.parcel == parcel)
+  @line.find_where(queued => queued.parcel == parcel)
 }
 
 fn Model.add(edit self, parcels: [Parcel], allowed: Int, again: Bool) -> CommandResult {
@@ -146,10 +146,10 @@ fn Model.add(edit self, parcels: [Parcel], allowed: Int, again: Bool) -> Command
   for parcel in parcels {
     if @position_of(parcel) is not none {
       stdout.add("{parcel.name}\talready-queued\n")
-    } else if not again and @finished.any(record => record.entry.parcel == parcel) {
+    } else if not again and @finished.any(record => record.queued.parcel == parcel) {
       stdout.add("{parcel.name}\talready-finished\n")
     } else {
-      @line.push(Entry { parcel, allowed })
+      @line.push(Queued { parcel, allowed })
       stdout.add("{parcel.name}\tadded\n")
     }
   }
@@ -158,7 +158,7 @@ fn Model.add(edit self, parcels: [Parcel], allowed: Int, again: Bool) -> Command
 }
 
 fn Model.hand_out(edit self, inspector: Inspector, hold: Hold) -> CommandResult {
-  position = @line.find_where(entry => entry.state(@minute) == "waiting")
+  position = @line.find_where(queued => queued.state(@minute) == "waiting")
     else return failure(3, "no parcel is waiting")
 
   @deliveries += 1
@@ -169,8 +169,8 @@ fn Model.hand_out(edit self, inspector: Inspector, hold: Hold) -> CommandResult 
 
 fn Model.acknowledge(edit self, parcel: Parcel, number: Int, remarks: Remarks) -> CommandResult {
   for record in @finished {
-    if record.how != "inspected" or record.entry.parcel != parcel { continue }
-    if record.entry.last_handout().number != number { continue }
+    if record.how != "inspected" or record.queued.parcel != parcel { continue }
+    if record.queued.last_handout().number != number { continue }
     if record.remarks == remarks {
       return CommandResult { stdout: "{parcel.name}\talready-inspected\n" }
     }
@@ -226,9 +226,9 @@ fn Model.resolve(edit self, parcel: Parcel, remarks: Remarks, by: Inspector?) ->
 }
 
 fn Model.finish(edit self, position: Int, how: Text, remarks: Remarks, who: Inspector?) {
-  entry = @line.remove(position)
+  queued = @line.remove(position)
   @departures += 1
-  @finished.push(Finished { number: @departures, entry, how, remarks, who, minute: @minute })
+  @finished.push(Finished { number: @departures, queued, how, remarks, who, minute: @minute })
 }
 
 fn Model.forget(edit self, last: Int) -> CommandResult {
@@ -241,13 +241,13 @@ fn Model.forget(edit self, last: Int) -> CommandResult {
 
 // What `list` prints, for one state or for all.
 pub fn Model.listing(self, only: Str?) -> Text {
-  shown = @line.filter(entry => only is none or only == entry.state(@minute))
-  shown.map(entry => entry.line(@minute)).join("")
+  shown = @line.filter(queued => only is none or only == queued.state(@minute))
+  shown.map(queued => queued.line(@minute)).join("")
 }
 
 fn Model.search(self, search: Search) -> Text {
   var found = copy @finished
-  if search.parcel is some(parcel) { found.retain(record => record.entry.parcel == parcel) }
+  if search.parcel is some(parcel) { found.retain(record => record.queued.parcel == parcel) }
   if search.verdict is some(verdict) { found.retain(record => record.remarks.verdict == verdict) }
   if search.after is some(after) { found.retain(record => record.number > after) }
   found.map(record => "{record.line()}\n").join("")

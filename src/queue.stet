@@ -174,7 +174,7 @@ pub fn Queue.apply(edit self, change: Change, now: Moment) {
   }
 }
 
-// A parcel that's already there is left alone. A second entry could go to a second inspector.
+// A parcel that's already there is left alone. In line twice, it could go to two inspectors.
 fn Queue.add(edit self, parcels: [Text], allowed_attempts: Attempts) {
   claim (old self).gains(parcels, parcels.size, allowed_attempts, self)
   claim every position in 0..parcels.size {

@@ -6,18 +6,19 @@ import io
 import ./journal { Journal }
 import ./queue { Change, Queue }
 
-// So many entries are worth no compaction, however few parcels there are.
-const spare_entries = 100
+// So many mentions of parcels are worth no compaction, however few parcels there are.
+const spare_mentions = 100
 
-type Record = change(change: Change, at: Moment) | snapshot(Queue)
-Record is Bytes { is_saved = true }
+// The journal is a series of these.
+type LogEntry = change(change: Change, at: Moment) | snapshot(Queue)
+LogEntry is Bytes { is_saved = true }
 
-claim every record: Record { bytes.try_decode<Record>(bytes.encode(record)) == record }
+claim every entry: LogEntry { bytes.try_decode<LogEntry>(bytes.encode(entry)) == entry }
 
 // One process's turn at the queue. Others wait until it's committed or dropped.
 pub type Store {
   journal: Journal,
-  entries: Int,  // how many times the journal names a parcel, in the line or in the ledger
+  mentions: Int,  // how many times the journal names a parcel, in the line or in the ledger
   pub readonly queue: Queue,
   pub readonly now: Moment,
 }
@@ -47,8 +48,8 @@ pub fn open(path: Path) -> Store {
   }
 
   opened = journal.open(path)
-  (replayed, entries) = replay(opened.contents()) else fail opened.damage()
-  Store { journal: opened, entries, queue: replayed, now: Clock.now() }
+  (replayed, mentions) = replay(opened.contents()) else fail opened.damage()
+  Store { journal: opened, mentions, queue: replayed, now: Clock.now() }
 }
 
 // Makes the change durable, ends the turn and returns the new queue.
@@ -56,8 +57,8 @@ pub fn Store.commit(take self, change: Change) -> Queue {
   claim never uses files except [Journal.append, Journal.rewrite]
 
   // Only a change that the rules accepted is saved, and success means that it was.
-  claim before Journal.append(_, record) {
-    record == bytes.encode(Record.change(change, old @now))
+  claim before Journal.append(_, entry) {
+    entry == bytes.encode(LogEntry.change(change, old @now))
       and any Queue.apply(_, applied, at) returned _ { applied == change and at == old @now }
   }
 
@@ -75,9 +76,9 @@ pub fn Store.commit(take self, change: Change) -> Queue {
   claim if fails queue.Refusal(_) or fails io.Error(_) { journal.save_head never called }
 
   // Whatever it leaves in the journal restores the queue that it returns.
-  claim every Journal.append(_, record) returned _ {
+  claim every Journal.append(_, entry) returned _ {
     succeeds and every contents: List<u8> {
-      if restores(contents, old @queue) { restores(contents + record, result) }
+      if restores(contents, old @queue) { restores(contents + entry, result) }
     }
   }
 
@@ -87,12 +88,13 @@ pub fn Store.commit(take self, change: Change) -> Queue {
   }
 
   @queue.apply(change, @now)
-  record = bytes.encode(Record.change(change, @now))
-  proof change_restores(old @queue, record, change, @now, @queue)
-  @journal.append(record)
+  entry = bytes.encode(LogEntry.change(change, @now))
+  proof change_restores(old @queue, entry, change, @now, @queue)
+  @journal.append(entry)
 
   // Replaying a `forget` moves every record that's left, so those mustn't pile up in the log.
-  is_mostly_history = @entries + entries_in(change) > 2 * snapshot_entries(@queue) + spare_entries
+  mentions = @mentions + mentions_in_change(change)
+  is_mostly_history = mentions > 2 * mentions_in_snapshot(@queue) + spare_mentions
   if is_mostly_history or change is :forget(_) { @compact() }
   take @queue
 }
@@ -101,7 +103,7 @@ pub fn Store.commit(take self, change: Change) -> Queue {
 fn Store.compact(edit self) {
   claim before Journal.rewrite(_, contents) { restores(contents, old @queue) }
 
-  snapshot = bytes.encode(Record.snapshot(@queue))
+  snapshot = bytes.encode(LogEntry.snapshot(@queue))
   proof snapshot_restores(snapshot, @queue)
   @journal.rewrite(snapshot) catch e {
     cause = match e {
@@ -113,7 +115,7 @@ fn Store.compact(edit self) {
   }
 }
 
-fn entries_in(change: Change) -> Int {
+fn mentions_in_change(change: Change) -> Int {
   match change {
     :add(parcels, _) => max(parcels.size, 1)  // One that skipped every label still takes up room.
     :deliver(_, _, _) | :finish_inspected(_, _, _) | :finish_resolved(_, _, _) | :release(_, _) => 1
@@ -121,31 +123,31 @@ fn entries_in(change: Change) -> Int {
   }
 }
 
-fn snapshot_entries(saved: Queue) -> Int { saved.items.size + saved.ledger.records.size }
+fn mentions_in_snapshot(saved: Queue) -> Int { saved.items.size + saved.ledger.records.size }
 
-// Returns the queue and the number of entries, or none if this program couldn't have written the
+// Returns the queue and the number of mentions, or none if this program couldn't have written the
 // bytes.
 fn replay(contents: [u8]) -> (Queue, Int)? {
   claim every saved: Queue {
     if restores(contents, saved) { result is some((replayed, _)) and replayed == saved }
   }
 
-  var replayed = Queue.new(), entries = 0, position = 0
+  var replayed = Queue.new(), mentions = 0, position = 0
   spec var count = 0
   while position < contents.size {
     invariant is_replayed(contents, count, position, replayed)
 
     spec start = position
-    record = try bytes.try_decode_at<Record>(contents, edit position)
-    prove is_next(contents, count, record, position)
-    match take record {
+    entry = try bytes.try_decode_at<LogEntry>(contents, edit position)
+    prove is_next(contents, count, entry, position)
+    match take entry {
       :change(change, at) => {
         proof change_is_repeated(contents, count, start, position, replayed, change, at)
         replayed.apply(change, at) catch _ { return none }
-        entries += entries_in(change)
+        mentions += mentions_in_change(change)
       }
       :snapshot(saved) => {
-        entries += snapshot_entries(saved)
+        mentions += mentions_in_snapshot(saved)
         replayed = saved
       }
     }
@@ -153,5 +155,5 @@ fn replay(contents: [u8]) -> (Queue, Int)? {
     spec count += 1
   }
 
-  (replayed, entries)
+  (replayed, mentions)
 }

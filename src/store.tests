@@ -27,14 +27,14 @@ test "a refused change writes nothing" {
   expect Fs.files == files
 }
 
-fn append_raw(record: [u8]) {
+fn append_raw(entry: [u8]) {
   var opened = journal.open("q")
-  opened.append(record)
+  opened.append(entry)
 }
 
-test "a record that makes no sense is damage, even with a good checksum" {
+test "an entry that makes no sense is damage, even with a good checksum" {
   create("q")
-  impossible = bytes.encode(Record.change(:finish_resolved("a", Finding {}, none), Clock.now()))
+  impossible = bytes.encode(LogEntry.change(:finish_resolved("a", Finding {}, none), Clock.now()))
   append_raw(each(impossible, concat(["nonsense"])))
   expect open("q") fails journal.Damaged { file: "q/log.a" }
 }

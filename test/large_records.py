@@ -32,7 +32,7 @@ def case(word, size):
     return number(size, 192) + name(word).to_bytes(2, "little")
 
 
-def record(**fields):
+def struct(**fields):
     words = sorted(fields, key=name)
     names = b"".join(name(word).to_bytes(2, "little") for word in words)
     return number(len(words), 128) + names + b"".join(fields[word] for word in words)
@@ -55,7 +55,7 @@ def label(index):
 def write_queue():
     change, add, deliver = case("change", 2), case("add", 2), case("deliver", 3)
     finish, moment = case("finish_inspected", 3), number(1_800_000_000_000_000)
-    finding = record(verdict=case("scrap", 0), note=text("cracked screen"))
+    finding = struct(verdict=case("scrap", 0), note=text("cracked screen"))
     labels = [text(label(index)) for index in range(1, COUNT + 1)]
 
     log = bytearray(change + add + number(COUNT, 96) + b"".join(labels) + number(3) + moment)
@@ -63,7 +63,7 @@ def write_queue():
         log += change + deliver + parcel + text("ann") + moment + moment
         log += change + finish + parcel + number(delivery) + finding + moment
 
-    head = record(log=case("a", 0), size=number(len(log)), checksum=number(crc32c(log)))
+    head = struct(log=case("a", 0), size=number(len(log)), checksum=number(crc32c(log)))
     os.mkdir("q")
     with open("q/log.a", "wb") as file:
         file.write(log)
