@@ -72,6 +72,8 @@ type RecordNumber = Int where it >= 1, "has to be at least 1"
 type Parcels = List<NewLabel> where it.size > 0
 
 // If a new label was refused and has a hidden character, this says which label and which character.
+// The label has to be found among the arguments again, since a `where` has only a fixed message,
+// and a cli.Error gives a value's position but never the value, which might be a secret.
 fn hidden_character_error(error: cli.Error) -> cli.Error? {
   if error.reason != :invalid or error.command != "add" { return none }
 
@@ -192,76 +194,57 @@ fn run(folder: Path, command: Command) -> Text {
   }
 
   match command {
-    :init => {
-      store.create(folder)
-      ""
-    }
+    :init => init(folder)
     :add(parcels, options) => add(folder, parcels, options)
-    :claim(inspector, options) => claim_first(folder, inspector, options.hold)
-    :ack(parcel, delivery, options) => {
-      finding = Finding { verdict: options.verdict, note: options.note }
-      acknowledge(folder, parcel, delivery, finding)
-    }
-    :release(parcel, delivery) => {
-      _ = store.open(folder).commit(:release(parcel, delivery))
-      "{parcel}\treleased\n"
-    }
+    :claim(inspector, options) => claim_first(folder, inspector, options)
+    :ack(parcel, delivery, options) => acknowledge(folder, parcel, delivery, options)
+    :release(parcel, delivery) => release(folder, parcel, delivery)
     :allow(parcel, attempts) => allow(folder, parcel, attempts)
-    :resolve(parcel, options) => {
-      finding = Finding { verdict: options.verdict, note: options.note }
-      _ = store.open(folder).commit(:finish_resolved(parcel, finding, options.by))
-      "{parcel}\tresolved\n"
-    }
-    :list(options) => {
-      turn = store.open(folder)
-      report.listing(turn.queue, options.only, turn.now)
-    }
-    :records(options) => {
-      turn = store.open(folder)
-      filter = Filter { parcel: options.parcel, verdict: options.verdict, after: options.after }
-      report.records(turn.queue.ledger, filter, options.times)
-    }
+    :resolve(parcel, options) => resolve(folder, parcel, options)
+    :list(options) => list_parcels(folder, options)
+    :records(options) => list_records(folder, options)
     :forget(last) => forget(folder, last)
   }
+}
+
+fn init(folder: Path) -> Text {
+  store.create(folder)
+  ""
 }
 
 fn add(folder: Path, parcels: [NewLabel], options: AddOptions) -> Text {
   labels = parcels.map(parcel => Text(parcel))
   turn = store.open(folder)
   skipped = if options.again { Set<Text>() } else { turn.queue.finished_among(labels) }
-  var output = "", seen = Set<Text>()
-  for label in labels {
-    if skipped.has(label) {
-      output.add("{label}\talready-finished\n")
-      continue
-    }
-
-    is_new = seen.add(label) and not turn.queue.items.has(label)
-    output.add("{label}\t{if is_new { "added" } else { "already-queued" }}\n")
-  }
-
+  output = report.additions(labels, skipped, turn.queue)
   _ = turn.commit(:add(labels.filter(label => not skipped.has(label)), options.attempts))
   output
 }
 
-fn claim_first(folder: Path, inspector: Name, hold: Hold) -> Text {
+fn claim_first(folder: Path, inspector: Name, options: ClaimOptions) -> Text {
   turn = store.open(folder)
   now = turn.now
   parcel = turn.queue.first_waiting(now) else fail NoneWaiting {}
-  committed = turn.commit(:deliver(parcel, inspector, now + hold))
+  committed = turn.commit(:deliver(parcel, inspector, now + options.hold))
   report.line(parcel, committed.items[parcel], now)
 }
 
 // A repeat saves nothing. It can still be trusted, since opening the store made its record durable.
-fn acknowledge(folder: Path, parcel: Label, delivery: Int, finding: Finding) -> Text {
+fn acknowledge(folder: Path, parcel: Label, delivery: Int, options: AckOptions) -> Text {
+  finding = Finding { verdict: options.verdict, note: options.note }
   turn = store.open(folder)
   if turn.queue.ledger.inspection(parcel, delivery) is some(recorded) {
     if recorded != finding { fail InspectedDifferently {} }
-    return "{parcel}\talready-inspected\n"
+    return report.already_inspected(parcel)
   }
 
   _ = turn.commit(:finish_inspected(parcel, delivery, finding))
-  "{parcel}\tinspected\n"
+  report.inspected(parcel)
+}
+
+fn release(folder: Path, parcel: Label, delivery: Int) -> Text {
+  _ = store.open(folder).commit(:release(parcel, delivery))
+  report.released(parcel)
 }
 
 fn allow(folder: Path, parcel: Label, attempts: Attempts) -> Text {
@@ -271,11 +254,28 @@ fn allow(folder: Path, parcel: Label, attempts: Attempts) -> Text {
   report.short_line(parcel, committed.items[parcel], now)
 }
 
+fn resolve(folder: Path, parcel: Label, options: ResolveOptions) -> Text {
+  finding = Finding { verdict: options.verdict, note: options.note }
+  _ = store.open(folder).commit(:finish_resolved(parcel, finding, options.by))
+  report.resolved(parcel)
+}
+
+fn list_parcels(folder: Path, options: ListOptions) -> Text {
+  turn = store.open(folder)
+  report.listing(turn.queue, options.only, turn.now)
+}
+
+fn list_records(folder: Path, options: RecordsOptions) -> Text {
+  turn = store.open(folder)
+  filter = Filter { parcel: options.parcel, verdict: options.verdict, after: options.after }
+  report.records(turn.queue.ledger, filter, options.times)
+}
+
 fn forget(folder: Path, last: RecordNumber) -> Text {
   turn = store.open(folder)
   count = turn.queue.ledger.records.size
   committed = turn.commit(:forget(last))
-  "forgot\t{count - committed.ledger.records.size}\n"
+  report.forgot(count - committed.ledger.records.size)
 }
 
 fn stop(exit: Exit, message: Str) -> u8 {

@@ -1,22 +1,49 @@
-// What the commands print: a line for each parcel, with tabs between its fields.
+// What the commands print: lines with tabs between their fields.
 import ./ledger { Filter, Ledger, Record }
 import ./queue { Item, Queue, State }
+
+// What `add` does with each label, given the queue as it was before.
+pub fn additions(labels: [Text], skipped: Set<Text>, earlier: Queue) -> Text {
+  var output = "", seen = Set<Text>()
+  for label in labels {
+    if skipped.has(label) {
+      output.add("{label}\talready-finished\n")
+      continue
+    }
+
+    is_new = seen.add(label) and not earlier.items.has(label)
+    output.add("{label}\t{if is_new { "added" } else { "already-queued" }}\n")
+  }
+
+  output
+}
+
+pub fn inspected(parcel: Str) -> Text { "{parcel}\tinspected\n" }
+pub fn already_inspected(parcel: Str) -> Text { "{parcel}\talready-inspected\n" }
+pub fn released(parcel: Str) -> Text { "{parcel}\treleased\n" }
+pub fn resolved(parcel: Str) -> Text { "{parcel}\tresolved\n" }
+pub fn forgot(count: Int) -> Text { "forgot\t{count}\n" }
 
 // The parcel, its state and its attempts, and then its latest delivery's number, inspector and
 // deadline.
 pub fn line(parcel: Str, item: Item, now: Moment) -> Text {
-  delivery = if item.latest_delivery is some(latest) {
-    "{latest.number}\t{latest.inspector}\t{latest.deadline}"
+  var text = summary(parcel, item, now)
+  if item.latest_delivery is some(latest) {
+    text.add("\t{latest.number}\t{latest.inspector}\t{latest.deadline}\n")
   } else {
-    "-\t-\t-"
+    text.add("\t-\t-\t-\n")
   }
 
-  "{parcel}\t{item.state(now).label}\t{item.attempts}/{item.allowed_attempts}\t{delivery}\n"
+  text
 }
 
 // Just the parcel, its state and its attempts.
 pub fn short_line(parcel: Str, item: Item, now: Moment) -> Text {
-  "{parcel}\t{item.state(now).label}\t{item.attempts}/{item.allowed_attempts}\n"
+  summary(parcel, item, now) + "\n"
+}
+
+fn summary(parcel: Str, item: Item, now: Moment) -> Text {
+  "{parcel}\t{item.state(now).label}\t{item.attempts}/{item.allowed_attempts}"
 }
 
 // The parcels in the order of their places, or only those in one state.
