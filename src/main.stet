@@ -92,7 +92,6 @@ table Exit       | code: u8 {
 }
 
 data NoneWaiting {}
-data InspectedDifferently {}
 
 // The change that a command stands for, on this turn.
 spec fn Command.asks_for(self, change: Change, turn: Store) -> Bool {
@@ -178,7 +177,7 @@ fn run(folder: Path, command: Command) -> Text {
     }
   }
 
-  claim if fails InspectedDifferently(_) {
+  claim if fails queue.Refusal(:inspected_differently) {
     command is :ack(parcel, delivery, options) and any store.open(_) returned turn {
       any record in turn.queue.ledger.records {
         record.is_inspection_of(parcel, delivery)
@@ -187,8 +186,8 @@ fn run(folder: Path, command: Command) -> Text {
     }
   }
 
-  // Only the rules refuse a change, and they never refuse `add` or `claim`.
-  claim if fails queue.Refusal(_) {
+  // Any other refusal is of a change that the rules don't allow, and never of `add` or `claim`.
+  claim if fails queue.Refusal(refusal) and refusal != :inspected_differently {
     command is :ack(_, _, _) | :release(_, _) | :allow(_, _) | :resolve(_, _) | :forget(_)
       and any Store.commit(turn, change) failed _ { not turn.queue.allows(change, turn.now) }
   }
@@ -233,10 +232,7 @@ fn claim_first(folder: Path, inspector: Name, options: ClaimOptions) -> Text {
 fn acknowledge(folder: Path, parcel: Label, delivery: Int, options: AckOptions) -> Text {
   finding = Finding { verdict: options.verdict, note: options.note }
   turn = store.open(folder)
-  if turn.queue.ledger.inspection(parcel, delivery) is some(recorded) {
-    if recorded != finding { fail InspectedDifferently {} }
-    return report.already_inspected(parcel)
-  }
+  if turn.queue.check_repeat(parcel, delivery, finding) { return report.already_inspected(parcel) }
 
   _ = turn.commit(:finish_inspected(parcel, delivery, finding))
   report.inspected(parcel)
@@ -330,8 +326,6 @@ fn main() -> u8 {
   output = run(options.folder.path(), options.command) catch e {
     return match e {
       queue.Refusal(refusal) => stop(:refused, "refused: {refusal.reason}")
-      InspectedDifferently(_) =>
-        stop(:refused, "refused: the parcel was already inspected, with another verdict or note")
       NoneWaiting(_) => stop(:none_waiting, "no parcel is waiting")
       journal.Missing(_) =>
         stop(:storage_failed, "there's no queue in {options.folder.text()}: make one with init")

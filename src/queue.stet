@@ -69,16 +69,17 @@ pub Change is Bytes {
   old_resolve as "resolve"
 }
 
-pub table Refusal     | reason: Str {
-  not_in_queue        | "the parcel isn't in the queue"
-  not_waiting         | "the parcel isn't waiting"
-  not_latest_delivery | "the parcel has gone out again, or never had that delivery"
-  set_aside           | "the parcel is set aside for a supervisor"
-  not_set_aside       | "the parcel isn't set aside"
-  not_held            | "the parcel isn't held"
-  held                | "the parcel is held by an inspector"
-  used_more_attempts  | "the parcel has already used more attempts than that"
-  no_such_record      | "no record has had that number"
+pub table Refusal       | reason: Str {
+  not_in_queue          | "the parcel isn't in the queue"
+  not_waiting           | "the parcel isn't waiting"
+  not_latest_delivery   | "the parcel has gone out again, or never had that delivery"
+  set_aside             | "the parcel is set aside for a supervisor"
+  not_set_aside         | "the parcel isn't set aside"
+  not_held              | "the parcel isn't held"
+  held                  | "the parcel is held by an inspector"
+  used_more_attempts    | "the parcel has already used more attempts than that"
+  inspected_differently | "the parcel was already inspected, with another verdict or note"
+  no_such_record        | "no record has had that number"
 }
 
 // The parcel that a claim should get.
@@ -119,6 +120,13 @@ pub fn Queue.finished_among(self, parcels: [Text]) -> Set<Text> {
   }
 
   finished
+}
+
+// Returns true if this acknowledgment has a record already, and refuses it if that record differs.
+pub fn Queue.check_repeat(self, parcel: Str, delivery: Int, finding: Finding) -> Bool {
+  recorded = @ledger.inspection(parcel, delivery) else return false
+  if recorded != finding { fail Refusal.inspected_differently }
+  true
 }
 
 // The only way to change a queue. queue_rules.stet spells out each rule, in this order.
