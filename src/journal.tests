@@ -21,6 +21,11 @@ fn create_with_two_entries() {
   append("two,")
 }
 
+fn goes_through<E>(write: fn() fails E) -> Bool {
+  write() catch _ { return false }
+  true
+}
+
 test "what was appended reads back, and creating the journal again keeps it" {
   expect open("q") fails Missing {}
   create("q")
@@ -56,10 +61,10 @@ test "any flipped bit or lost end is reported as damage" {
 
 test "a missing file is damage, and not an empty journal" {
   create_with_two_entries()
-  name = each("q/head", "q/log.a")
-  io.remove("q/{name.trim_prefix("q/")}")
+  name = each("head", "log.a")
+  io.remove("q/{name}")
   create("q") catch _ {}
-  expect contents() fails Damaged { file: name }
+  expect contents() fails Damaged { file: "q/{name}" }
 }
 
 test "a power cut during an append keeps all of it or none" {
@@ -67,13 +72,7 @@ test "a power cut during an append keeps all of it or none" {
   entry = "x".repeat(10_000)
   Disk.garbles_torn_writes = true
   Disk.power_loss_after = each(0..16)
-  is_confirmed = {
-    append(entry)
-    true
-  } catch _ {
-    false
-  }
-
+  is_confirmed = goes_through(() => append(entry))
   Disk.restart(each(0..10))
   expect contents() == "one,two,{entry}" or (not is_confirmed and contents() == "one,two,")
 }
@@ -102,13 +101,7 @@ test "a power cut during a rewrite leaves the old contents or the new" {
   create_with_two_entries()
   Disk.garbles_torn_writes = true
   Disk.power_loss_after = each(0..24)
-  is_confirmed = {
-    rewrite("both,")
-    true
-  } catch _ {
-    false
-  }
-
+  is_confirmed = goes_through(() => rewrite("both,"))
   Disk.restart(each(0..10))
   expect contents() == "both," or (not is_confirmed and contents() == "one,two,")
 
@@ -140,12 +133,9 @@ fn grant(access: Access) {
 fn write_despite(writing: Writing, mishap: Mishap?) -> Bool {
   if mishap is some(:disk_error(changes)) { Fs.failing_changes = [changes] }
   if mishap is some(:power_cut(changes)) { Disk.power_loss_after = changes }
-  is_confirmed = {
+  is_confirmed = goes_through(() => {
     if writing == :append { append("secret,") } else { rewrite("secret,") }
-    true
-  } catch _ {
-    false
-  }
+  })
 
   expect is_confirmed or mishap is not none
   had_error = mishap is some(:disk_error(_)) and Fs.failing_changes.is_empty()

@@ -13,6 +13,14 @@ fn Queue.claim_at(edit self, now: Moment) -> Text? {
   parcel
 }
 
+fn Queue.ack_at(edit self, parcel: Str, delivery: Int, now: Moment) {
+  @apply(:finish_inspected(parcel, delivery, Finding {}), now)
+}
+
+fn Queue.resolve_at(edit self, parcel: Str, now: Moment) {
+  @apply(:finish_resolved(parcel, Finding {}, none), now)
+}
+
 test "parcels go out in the order that they came" {
   var queue = queue_of(["b", "c", "a"], 3)
   expect queue.claim_at(minute(0)) == "b"
@@ -49,8 +57,8 @@ test "adding a parcel again changes nothing" {
 test "an acknowledgment takes the parcel out, once" {
   var queue = queue_of(["a", "b", "c"], 3)
   _ = queue.claim_at(minute(0))
-  queue.apply(:finish_inspected("a", 1, Finding {}), minute(1))
-  expect queue.apply(:finish_inspected("a", 1, Finding {}), minute(1)) fails :not_in_queue
+  queue.ack_at("a", 1, minute(1))
+  expect queue.ack_at("a", 1, minute(1)) fails :not_in_queue
   expect queue.first_waiting(minute(60)) == "b"
 }
 
@@ -60,10 +68,7 @@ test "a late acknowledgment is refused once the parcel has gone out again" {
   _ = queue.claim_at(minute(10))
 
   // It makes no difference if the clock has gone back, or the second deadline has passed too.
-  expect queue.apply(
-    :finish_inspected("a", 1, Finding {}),
-    minute(each(5, 11, 30)),
-  ) fails :not_latest_delivery
+  expect queue.ack_at("a", 1, minute(each(5, 11, 30))) fails :not_latest_delivery
   expect queue.items["a"].latest_delivery
     == Delivery { number: 2, inspector: "ann", deadline: minute(20) }
 }
@@ -71,27 +76,27 @@ test "a late acknowledgment is refused once the parcel has gone out again" {
 test "a late acknowledgment counts if the parcel is still waiting" {
   var queue = queue_of(["a"], 3)
   _ = queue.claim_at(minute(0))
-  queue.apply(:finish_inspected("a", 1, Finding {}), minute(60))
+  queue.ack_at("a", 1, minute(60))
   expect queue.items.is_empty()
 }
 
 test "an old delivery can't acknowledge a parcel that was added again" {
   var queue = queue_of(["a"], 3)
   _ = queue.claim_at(minute(0))
-  queue.apply(:finish_inspected("a", 1, Finding {}), minute(1))
+  queue.ack_at("a", 1, minute(1))
   queue.apply(:add(["a"], 3), minute(2))
-  expect queue.apply(:finish_inspected("a", 1, Finding {}), minute(3)) fails :not_latest_delivery
+  expect queue.ack_at("a", 1, minute(3)) fails :not_latest_delivery
   _ = queue.claim_at(minute(3))
-  expect queue.apply(:finish_inspected("a", 1, Finding {}), minute(4)) fails :not_latest_delivery
+  expect queue.ack_at("a", 1, minute(4)) fails :not_latest_delivery
 }
 
 test "only a supervisor takes out a parcel that's set aside" {
   var queue = queue_of(["a"], 1)
-  expect queue.apply(:finish_resolved("a", Finding {}, none), minute(0)) fails :not_set_aside
+  expect queue.resolve_at("a", minute(0)) fails :not_set_aside
   _ = queue.claim_at(minute(0))
-  expect queue.apply(:finish_resolved("a", Finding {}, none), minute(9)) fails :not_set_aside
-  expect queue.apply(:finish_inspected("a", 1, Finding {}), minute(10)) fails :set_aside
-  queue.apply(:finish_resolved("a", Finding {}, none), minute(10))
+  expect queue.resolve_at("a", minute(9)) fails :not_set_aside
+  expect queue.ack_at("a", 1, minute(10)) fails :set_aside
+  queue.resolve_at("a", minute(10))
   expect queue.items.is_empty()
 }
 
