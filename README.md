@@ -112,6 +112,10 @@ After 10 s, a command prints `returnq: still waiting for other commands to finis
 error, once, and keeps waiting. There's no limit to a wait, and an `ack` is judged when its turn
 comes, so choose a hold that leaves time for one.
 
+**Around a thousand commands at once can slow the queue sharply,** because those that wait take the
+processors from the one that's working. On four cores and with 100,000 parcels, 500 claims at once
+take about 12 s, but a thousand have taken from 55 s to over three minutes.
+
 ## The files
 `log.a` or `log.b` holds a snapshot and the changes since. `head` says which log is in use, how many
 of its bytes count, and their CRC-32C. A change is synced to the log, and then takes effect when the

@@ -1,8 +1,12 @@
 #!/bin/sh
-# A thousand inspectors claim at once, and those who wait mustn't starve the one who's working.
+# Checks whether a thousand claims at once, on 100,000 parcels, finish within a minute.
 #
-# The time limit is for four cores, where this takes about 25 s, so the gate doesn't run it. After
-# `stet build`, run `PROGRAM=tmp/main slow/crowd.sh`.
+# On four cores they usually don't, since those that wait take the processors from the one that's
+# working (see `retry_pause` in src/journal.stet). The best run took 55 s, and others took from 80 s
+# to over three minutes. So a timeout alone doesn't show that a change made things worse. Five
+# hundred claims take about 12 s.
+#
+# The gate doesn't run this. After `stet build`, run `PROGRAM=tmp/main slow/crowd.sh`.
 set -eu
 
 folder=$(mktemp -d)

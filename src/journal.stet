@@ -10,8 +10,9 @@ import io
 
 const head_name = "head"
 
-// A longer pause leaves the lock free while commands wait. With a shorter one, a thousand that wait
-// take the processors from the one that's working (slow/crowd.sh).
+// A longer pause leaves the lock free while commands wait, and with a shorter one they take more of
+// the processors from the one that's working. On four cores this suits 500 commands at once, but a
+// thousand slow the queue sharply (slow/crowd.sh).
 const retry_pause = 5ms
 
 const long_wait = 10s
