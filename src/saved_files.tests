@@ -15,11 +15,12 @@ data SavedFiles { head: Text, log: List<Text> }
 const files_from_first_release = SavedFiles {
   head: "86cce93e83006e87abfcfac0e9ca1b761fc04c18eb",
   log: [
-    "c12ea183f609391cadc56645617369646584731b614d5c692afa0183894b766b0e711ec15915b06064060243616e6e",
-    "01024468656c6484731b614d5c692afa0183894b766b0e711eb8e133b8cbab070343626f620303446c61746584731b",
-    "614d5c692afa00e003040504c22073c3ba27446c617465436361741eacde15b06064061eabde15b0606406c22073c2",
-    "e503446c617465041e50e415b0606406c22073c190b24561736964651ed7ea15b0606406c22073c24d296245636166",
-    "c3a9436e6577021eacf015b0606406c22073c3ba2745636166c3a94364616e1ee17634b8cbab071ee1f615b0606406",
+    "c12ea183f609391cadc56645617369646584731b614d5c692afa0183894b766b0e711ec15915b06064060243616e",
+    "6e01024468656c6484731b614d5c692afa0183894b766b0e711eb8e133b8cbab070343626f620303446c61746584",
+    "731b614d5c692afa00e003040504c22073c3ba27446c617465436361741eacde15b06064061eabde15b0606406c2",
+    "2073c2e503446c617465041e50e415b0606406c22073c190b24561736964651ed7ea15b0606406c22073c24d2962",
+    "45636166c3a9436e6577021eacf015b0606406c22073c3ba2745636166c3a94364616e1ee17634b8cbab071ee1f6",
+    "15b0606406",
   ],
 }
 
@@ -39,11 +40,11 @@ const files_with_invisible_characters = SavedFiles {
 const files_with_records = SavedFiles {
   head: "0400725683006e87abfcfac0e9ca1b2e7a38a818db",
   log: [
-    "c12ea184f609391cadc5f0f264416484731b614d5c692afa0183894b766b0e711f0000000000000008044364616e01",
-    "04416384731b614d5c692afa0183894b766b0e711f000000000000000803436361740103050582b6925fe9a1097b00",
-    "731bc21c5c69766b088130b8b1b890c343626f62011eeff0e78c6164060102c0077882d68ba79dc0e6224664656e74",
-    "656441620203c22073c248be4163031e641fe88c616406c22073c33af6416382d68ba79dc0f24fe0437375651ede30",
-    "e88c616406c22073c3c33141640482d68ba79dc0e01de01e2440e88c616406",
+    "c12ea184f609391cadc5f0f264416484731b614d5c692afa0183894b766b0e711f0000000000000008044364616e",
+    "0104416384731b614d5c692afa0183894b766b0e711f000000000000000803436361740103050582b6925fe9a109",
+    "7b00731bc21c5c69766b088130b8b1b890c343626f62011eeff0e78c6164060102c0077882d68ba79dc0e6224664",
+    "656e74656441620203c22073c248be4163031e641fe88c616406c22073c33af6416382d68ba79dc0f24fe0437375",
+    "651ede30e88c616406c22073c3c33141640482d68ba79dc0e01de01e2440e88c616406",
   ],
 }
 
@@ -52,10 +53,10 @@ const files_with_records = SavedFiles {
 const files_with_allowances = SavedFiles {
   head: "2741d5fb83006e87abfcfac0e9ca1b327bcd8b1895",
   log: [
-    "c12ea184f609391cadc5f0f266416484731b614d5c692afa00e00104416284731b614d5c692afa0183894b766b0e71",
-    "1e6464b04b6364060243626f620102416384731b614d5c692afa00e00503050382b6925fe96002c22073c283064162",
-    "021ee475b04b636406c22073c3ba274162436361741f00000000000000081efa79b04b636406c22073c28306416404",
-    "1e767db04b636406",
+    "c12ea184f609391cadc5f0f266416484731b614d5c692afa00e00104416284731b614d5c692afa0183894b766b0e",
+    "711e6464b04b6364060243626f620102416384731b614d5c692afa00e00503050382b6925fe96002c22073c28306",
+    "4162021ee475b04b636406c22073c3ba274162436361741f00000000000000081efa79b04b636406c22073c28306",
+    "4164041e767db04b636406",
   ],
 }
 
